@@ -1,0 +1,156 @@
+// Reads a settings file into lines that give back every byte of it. It works on bytes, so a file
+// can be in any encoding that extends ASCII.
+
+// A setting that comes before any section header has an empty section.
+pub data Name { section: List<u8>, key: List<u8> }
+
+// A setting has a value for each line that sets it, so one that's absent has no values.
+pub type Values = List<List<u8>>
+pub type Settings = Map<Name, Values>
+
+// The parts of a line such as `  port = 80  # why`. The tail is whatever follows the value.
+pub data Entry { indent: List<u8>, name: Name, equals: List<u8>, value: List<u8>, tail: List<u8> }
+
+pub type Content =
+  | blank(List<u8>)
+  | comment(List<u8>)
+  | header(text: List<u8>, section: List<u8>)
+  | entry(Entry)
+
+// The ending is LF or CR LF, or empty on a last line that has neither.
+pub data Line { content: Content, ending: List<u8> }
+
+pub data Document { has_byte_order_mark: Bool, lines: List<Line> }
+
+pub table Problem | message: Str {
+  not_a_setting   | "expected `name = value`, `[section]` or a comment"
+  bad_header      | "expected `[section]`"
+  continued       | "a value can't end in a backslash, or go on to the next line"
+}
+
+pub data BadLine { number: Int, problem: Problem }
+
+const byte_order_mark: [u8; 3] = [0xef, 0xbb, 0xbf]
+
+fn is_comment_mark(byte: u8) -> Bool { byte is '#' | ';' }
+
+pub fn is_blank_or_comment(text: [u8]) -> Bool {
+  first = text.trim().first() else return true
+  is_comment_mark(first)
+}
+
+// Whether a line that begins with this key would be read as setting it.
+pub fn is_key(key: [u8]) -> Bool {
+  not (is_blank_or_comment(key)
+    or key.starts_with("[")
+    or key.starts_with(byte_order_mark)
+    or key.has('='))
+}
+
+// Returns the value in the text that follows an equals sign, without its trailing comment.
+pub fn value_in(after_equals: [u8]) -> [u8] {
+  text = after_equals.trim()
+
+  // `# why` is a comment on an empty value, but `#fff` and a lone `;` are values.
+  if text.size > 1 and is_comment_mark(text[0]) and text[1].is_space() { return text[..0] }
+
+  var quote: u8? = none, is_escaped = false
+  for at, byte in text {
+    if is_escaped {
+      is_escaped = false
+    } else if quote is some(opening) {
+      is_escaped = byte == '\\'
+      if byte == opening { quote = none }
+    } else if byte is '"' | '\'' {
+      is_apostrophe = byte == '\'' and at > 0 and text[at - 1].is_letter()
+      if not is_apostrophe { quote = byte }
+    } else if is_comment_mark(byte) and at > 0 and text[at - 1].is_space() {
+      return text[..at].trim_end()
+    }
+  }
+
+  text
+}
+
+// Splits `[section] rest` into the section's name and the rest.
+pub fn cut_section(text: [u8]) -> ([u8], [u8])? {
+  (inside, rest) = (try text.strip_prefix("[")).cut(']')
+  if inside.trim().is_empty() { return none }
+  (inside.trim(), try rest)
+}
+
+fn parse_entry(text: [u8], section: [u8]) -> Entry {
+  (before, some(after)) = text.cut('=') else fail Problem.not_a_setting
+  key = before.trim()
+  if not is_key(key) { fail Problem.not_a_setting }
+  value = value_in(after)
+  if value.ends_with("\\") { fail Problem.continued }
+
+  key_start = before.size - before.trim_start().size
+  value_start = text.size - if value.is_empty() { after.size } else { after.trim_start().size }
+  Entry {
+    indent: text[..key_start],
+    name: Name { section, key },
+    equals: text[key_start + key.size..value_start],
+    value,
+    tail: text[value_start + value.size..],
+  }
+}
+
+fn parse_content(text: [u8], section: [u8]) -> Content {
+  first = text.trim().first() else return :blank(text)
+  if is_comment_mark(first) { return :comment(text) }
+  if first != '[' { return :entry(parse_entry(text, section)) }
+
+  (name, rest) = cut_section(text.trim()) else fail Problem.bad_header
+  if not is_blank_or_comment(rest) { fail Problem.bad_header }
+  :header(text, name)
+}
+
+pub fn parse(bytes: [u8]) -> Document {
+  var rest = bytes.strip_prefix(byte_order_mark) else bytes
+  var lines = List<Line>(), section = List<u8>()
+  while not rest.is_empty() {
+    whole = rest.first_items(rest.find_or_end('\n') + 1)
+    text = whole.strip_suffix("\r\n") else whole.strip_suffix("\n") else whole
+    content = parse_content(text, section) catch problem {
+      fail BadLine { number: lines.size + 1, problem }
+    }
+
+    if content is :header(_, name) { section = name }
+    lines.push(Line { content, ending: whole[text.size..] })
+    rest = rest[whole.size..]
+  }
+
+  Document { has_byte_order_mark: bytes.starts_with(byte_order_mark), lines }
+}
+
+pub fn Document.bytes(self) -> List<u8> {
+  var out = List<u8>()
+  if @has_byte_order_mark { out.extend(byte_order_mark) }
+  for line in @lines {
+    match line.content {
+      :blank(text) | :comment(text) | :header(text, _) => out.extend(text)
+      :entry(entry) =>
+        out.append(concat([entry.indent, entry.name.key, entry.equals, entry.value, entry.tail]))
+    }
+
+    out.extend(line.ending)
+  }
+
+  out
+}
+
+pub fn Document.settings(self) -> Settings {
+  var settings = Settings()
+  for line in @lines {
+    if line.content is :entry(entry) { settings.get_or_insert(entry.name, []).push(entry.value) }
+  }
+
+  settings
+}
+
+// Spells the name for people, as `[server] port`.
+pub fn Name.label(self) -> List<u8> {
+  if @section.is_empty() { @key } else { concat(["[", @section, "] ", @key]) }
+}

@@ -1,0 +1,66 @@
+// Lists a file's settings, as `[section] key=value|value`.
+fn listed(text: Str) -> List<Text> {
+  parse(text).settings().map((name, values) => {
+    "{name.label().utf8_lossy()}={values.map(value => value.utf8_lossy()).join("|")}"
+  })
+}
+
+test "a setting belongs to the section above it" {
+  expect listed("a = 1\n[ web ] # why\n  a=2\n\n; note\n[db]\nmax size =\n")
+    == ["a=1", "[web] a=2", "[db] max size="]
+}
+
+test "a repeated setting has all of its values, in order" {
+  expect listed("[s]\na = 2\n[t]\n[s]\na = 1") == ["[s] a=2|1"]
+}
+
+test "line endings and a byte-order mark are no part of a setting" {
+  expect listed("\u{feff}a = 1\r\nb = 2 \r\n") == ["a=1", "b=2"]
+}
+
+test "a trailing comment is no part of the value" {
+  expect listed("a = 1 # why") == ["a=1"]
+  expect listed("a = 1\t;why") == ["a=1"]
+  expect listed("a =  # fill this in") == ["a="]
+  expect listed("a = it's fine # why") == ["a=it's fine"]
+  expect listed(`a = "x" # why`) == [`a="x"`]
+}
+
+test "a comment mark can be part of a value" {
+  value = each("#fff", ";", "x#y;z", `"x # y"`, `'x ; y'`, `"x \" # y"`, `"open # y`, "x = y")
+  expect listed("a = {value}") == ["a={value}"]
+}
+
+test "a line that isn't understood is refused, with its number" {
+  expect parse("a = 1\n{each("Port 22", "= 1", "\u{feff}b = 1")}") fails BadLine {
+    number: 2,
+    problem: :not_a_setting,
+  }
+
+  expect parse(each("[web", "[]", "[web] a = 1", "[[web]]")) fails BadLine {
+    number: 1,
+    problem: :bad_header,
+  }
+
+  expect parse("a = x \\\n  --y=1") fails BadLine { number: 1, problem: :continued }
+}
+
+table Piece | text: Str {
+  word      | "a"
+  setting   | "\nb = "
+  header    | "\n[s]"
+  equals    | "="
+  space     | " "
+  hash      | "#"
+  quote     | "\""
+  lf        | "\n"
+  cr        | "\r"
+  mark      | "\u{feff}"
+}
+
+test "a file that's read gives back every byte" (pieces: List<Piece>, stray: u8?) {
+  var bytes = concat(pieces.map(piece => piece.text.bytes))
+  if stray is some(byte) { bytes.push(byte) }
+  document = parse(bytes) catch _ { return }
+  expect document.bytes() == bytes
+}
