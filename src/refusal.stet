@@ -1,0 +1,21 @@
+// The reasons for a run to stop, apart from the system's own errors.
+import system
+
+pub type Refusal =
+  | bad_line(file: Text, number: Int, reason: Text)
+  | own_defaults(file: Text)
+  | not_tracked(file: Text)
+  | already_tracked(file: Text)
+  | damaged(file: Text)
+
+pub Refusal is Shown {
+  fn text(self) -> LogLine {
+    system.unquoted_line(match self {
+      :bad_line(file, number, reason) => "{file}:{number}: {reason}"
+      :own_defaults(file) => "the defaults have to be the package's own copy, and not {file} itself"
+      :not_tracked(file) => "{file} has no remembered defaults; run `upconf init` first"
+      :already_tracked(file) => "{file} already has other defaults; use `upconf upgrade`"
+      :damaged(file) => "{file} is damaged"
+    })
+  }
+}
