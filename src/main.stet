@@ -1,19 +1,23 @@
 import cli
 import io
+import printf
 import ./ini
 import ./refusal { Refusal }
-import ./store
+import ./store { Baseline }
+import ./upgrade
 
 // Merges a package's new default settings with the edits in a settings file.
 data Options { command: Command }
 
 type Command =
-  | init(file: cli.File, defaults: cli.File)  // remember the defaults that FILE started from
-  | defaults(file: cli.File)                  // print the defaults that are remembered for FILE
+  | init(file: cli.File, defaults: cli.File)     // remember the defaults that FILE started from
+  | upgrade(file: cli.File, defaults: cli.File)  // merge new defaults into FILE
+  | defaults(file: cli.File)                     // print the defaults that are remembered for FILE
 
 Options is cli.Cli { command as "COMMAND" }
 
 const exit_done: u8 = 0
+const exit_conflicts: u8 = 1
 const exit_trouble: u8 = 2
 
 fn parse(name: Str, bytes: [u8]) -> ini.Document {
@@ -27,9 +31,39 @@ fn read_defaults(defaults: cli.File, file: cli.File) -> ini.Document {
   parse(defaults.text(), io.read(defaults.path()))
 }
 
+// Values may be secrets, and this may end up in a package manager's log, so it has only the name.
+fn print_setting(words: Str, name: ini.Name) {
+  Console.print("{words} {printf.replace_control_chars(name.label().utf8_lossy())}")
+}
+
+fn upgrade_file(file: cli.File, new_defaults: ini.Document) -> u8 {
+  plan = store.with_store(file.path(), (state, baseline) => {
+    seen = state.read_live()
+    old_defaults = parse("the remembered defaults", baseline.defaults)
+    planned = upgrade.plan(old_defaults, new_defaults, parse(file.text(), seen))
+    if planned is :ready(merged) {
+      state.advance(baseline, Baseline { defaults: new_defaults.bytes() }, seen, merged.bytes)
+    }
+
+    planned
+  })
+
+  match plan {
+    :ready(merged) => {
+      for change in merged.changes { print_setting(change.action.words, change.name) }
+      exit_done
+    }
+    :blocked(conflicts) => {
+      for conflict in conflicts { print_setting("conflict in", conflict.setting.name) }
+      exit_conflicts
+    }
+  }
+}
+
 fn run(command: Command) -> u8 {
   match command {
     :init(file, defaults) => store.track(file.path(), read_defaults(defaults, file).bytes())
+    :upgrade(file, defaults) => return upgrade_file(file, read_defaults(defaults, file))
     :defaults(file) =>
       io.write_stdout(store.with_store(file.path(), (_, baseline) => baseline.defaults))
   }

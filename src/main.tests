@@ -4,6 +4,7 @@ import server/scenarios { CommandResult, check_concurrent, read_file, run_comman
 const v1 = "port = 80\nworkers = 2\ndebug = no\n"
 const v2 = "port = 80\nworkers = 4\ndebug = yes\n"
 const edited = "# ours\nport = 81\nworkers = 2\n"
+const upgraded = "# ours\nport = 81\nworkers = 4\n"
 
 fn with_files(scene: fn()) {
   scenarios.run(main, autostart: false, files: [("app", edited), ("v1", v1), ("v2", v2)], scene)
@@ -59,4 +60,55 @@ test "a damaged record is reported, and not replaced" with scenarios {
 
 test "of two inits at once, only one wins" with scenarios {
   with_files(() => check_concurrent("init app v1", "init app v2", reads: ["defaults app"]))
+}
+
+fn expect_state(file: Str, defaults: Str) {
+  expect run_command("defaults app") == CommandResult { stdout: defaults }
+  expect read_file("app") == file
+}
+
+test "an upgrade merges the file and remembers the new defaults" with scenarios {
+  with_tracked_file(() => {
+    expect run_command("upgrade app v2")
+      == CommandResult { stdout: "updated workers\nleft deleted debug\n" }
+    expect_state(upgraded, v2)
+    expect run_command("upgrade app v2") == CommandResult {}
+    expect_state(upgraded, v2)
+  })
+}
+
+test "the defaults advance even if the file has nothing to change" with scenarios {
+  with_tracked_file(() => {
+    write_file("v3", "port = 80\nworkers = 2\n")
+    expect run_command("upgrade app v3") == CommandResult {}
+    expect_state(edited, "port = 80\nworkers = 2\n")
+  })
+}
+
+test "a conflict holds back the whole upgrade" with scenarios {
+  with_tracked_file(() => {
+    write_file("v3", "port = 8080\nworkers = 4\n")
+    expect run_command("upgrade app v3")
+      == CommandResult { exit_code: 1, stdout: "conflict in port\n" }
+    expect_state(edited, v1)
+  })
+}
+
+test "an upgrade refuses a file that it can't read, and doesn't bring back a missing one"
+    with scenarios {
+  with_tracked_file(() => {
+    write_file("app", "[web\n")
+    expect run_command("upgrade app v2") == refusal("app:1: expected `[section]`")
+    expect_state("[web\n", v1)
+    scenarios.remove_file("app")
+    expect run_command("upgrade app v2") == refusal("\"app\": no such file or folder")
+    expect read_file("app") is none
+  })
+}
+
+test "two upgrades at once act as if one ran after the other" with scenarios {
+  with_tracked_file(() => {
+    write_file("v3", "port = 80\nworkers = 8\n")
+    check_concurrent("upgrade app v2", each("upgrade app v3", "defaults app", "init app v1"))
+  })
 }

@@ -7,6 +7,8 @@ pub type Refusal =
   | not_tracked(file: Text)
   | already_tracked(file: Text)
   | damaged(file: Text)
+  | edited_meanwhile(file: Text)
+  | late_edit(file: Text)
 
 pub Refusal is Shown {
   fn text(self) -> LogLine {
@@ -16,6 +18,10 @@ pub Refusal is Shown {
       :not_tracked(file) => "{file} has no remembered defaults; run `upconf init` first"
       :already_tracked(file) => "{file} already has other defaults; use `upconf upgrade`"
       :damaged(file) => "{file} is damaged"
+      :edited_meanwhile(file) =>
+        "{file} was edited during the upgrade, so it was left alone; try again"
+      :late_edit(file) => "an edit was saved just as the upgraded file went live, and isn't in it; "
+        + "copy your changes from {file}, and then remove that file"
     })
   }
 }

@@ -1,4 +1,12 @@
 // Keeps what's known about a settings file NAME, in a private folder .NAME.upconf beside it.
+//
+// The live file and its baseline are two files, but one atomic step advances both:
+// 1. The merged file is written to `draft`.
+// 2. The record is saved with the upgrade as pending.
+// 3. The draft and the live file swap places. This is the step.
+// 4. The record is saved with the new baseline alone, and the displaced file is removed.
+// After a crash, what `draft` holds tells whether step 3 happened. The live file couldn't tell us,
+// because someone may have edited it since.
 import bytes { Bytes }
 import file_details
 import io
@@ -7,11 +15,16 @@ import ./refusal { Refusal }
 // What the next upgrade has to know about the last one.
 pub data Baseline { defaults: List<u8> }
 
-data Record { baseline: Baseline }
+// `seen` is the live file that `merged` was made from. They always differ.
+data Pending { seen: List<u8>, merged: List<u8>, next: Baseline }
+
+data Record { baseline: Baseline, pending: Pending? = none }
 
 Record is Bytes { is_saved = true }
 
 const record_name = "record"
+const draft_name = "draft"
+const late_edit_name = "late-edit"
 
 // Other runs on the same file wait for as long as this exists.
 pub type Store { folder: read io.Folder, state: io.Folder, live_name: Text, lock: io.Lock }
@@ -36,9 +49,9 @@ pub fn track(file: Path, defaults: [u8]) {
   with_place(file, (folder, name) => {
     folder.make_folders(state_name(name), mode: 0o700)
     store = Store(folder, name)
-    record = store.load() else Record { baseline: Baseline { defaults } }
-    if record.baseline.defaults != defaults { fail Refusal.already_tracked(file.display()) }
-    store.save(record)
+    baseline = store.recover() else Baseline { defaults }
+    if baseline.defaults != defaults { fail Refusal.already_tracked(file.display()) }
+    store.save(Record { baseline })
   })
 }
 
@@ -46,9 +59,60 @@ pub fn with_store<T: Owned, E>(file: Path, work: fn(Store, Baseline) -> T fails 
   with_place(file, (folder, name) => {
     if not folder.exists(state_name(name)) { fail Refusal.not_tracked(file.display()) }
     store = Store(folder, name)
-    record = store.load() else fail Refusal.not_tracked(file.display())
-    work(store, record.baseline)
+    baseline = store.recover() else fail Refusal.not_tracked(file.display())
+    work(store, baseline)
   })
+}
+
+pub fn Store.read_live(self) -> List<u8> { @folder.read(@live_name) }
+
+// Replaces the live file, which has to be as it was `seen`, and moves on to the next baseline.
+pub fn Store.advance(self, baseline: Baseline, next: Baseline, seen: [u8], merged: [u8]) {
+  if merged == seen { return @save(Record { baseline: next }) }
+
+  @folder.stage(@live_name, merged, at: draft_name, drafts: @state)
+  @state.sync()
+  @save(Record { baseline, pending: Pending { seen, merged, next } })
+  is_unchanged = @read_live() == seen
+  if is_unchanged { @put_draft_in_place() }
+  _ = @recover()
+  if not is_unchanged { fail Refusal.edited_meanwhile(@folder.name_of(@live_name)) }
+}
+
+// A swap, unlike a rename, lets us see afterward that what we displaced was what we had merged.
+fn Store.put_draft_in_place(self) {
+  draft = "{state_name(@live_name)}/{draft_name}"
+  if not @folder.swap(draft, @live_name) { @folder.rename(draft, @live_name) }
+}
+
+// Finishes or drops any pending upgrade, and returns the baseline that goes with the live file.
+// It never changes the live file.
+fn Store.recover(self) -> Baseline? {
+  // A killed run may have left steps that a power cut could still undo, and we build on them.
+  @folder.sync()
+  @state.sync()
+
+  record = try @load()
+  var baseline = record.baseline
+  if record.pending is some(pending) {
+    baseline = if @has_landed(pending) { pending.next } else { baseline }
+    @save(Record { baseline })
+  }
+
+  // This comes after the save, since a pending upgrade with no draft would pass for a finished one.
+  @state.remove(draft_name)
+  if @state.exists(late_edit_name) { fail Refusal.late_edit(@state.name_of(late_edit_name)) }
+  baseline
+}
+
+// Whether the draft went live. If the file that it displaced has an edit that the merge didn't see,
+// or may still get one, this sets that file aside.
+fn Store.has_landed(self, pending: Pending) -> Bool {
+  is_being_written = @state.is_open_for_writing(draft_name) == true
+  draft = @read_state(draft_name) else return true
+  if draft == pending.merged { return false }
+  if draft != pending.seen or is_being_written { @state.rename_new(draft_name, late_edit_name) }
+  true
 }
 
 fn Store.read_state(self, name: Str) -> List<u8>? {
