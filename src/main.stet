@@ -71,7 +71,7 @@ fn run(command: Command) -> u8 {
   exit_done
 }
 
-fn main() -> u8 {
+pub fn main() -> u8 {
   options = cli.read<Options>("upconf") catch e { return cli.report(e) }
   run(options.command) catch e { io.report(exit_trouble, "upconf: {e}") }
 }

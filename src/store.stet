@@ -1,12 +1,12 @@
 // Keeps what's known about a settings file NAME, in a private folder .NAME.upconf beside it.
 //
 // The live file and its baseline are two files, but one atomic step advances both:
-// 1. The merged file is written to `draft`.
+// 1. The merged file is written as a draft.
 // 2. The record is saved with the upgrade as pending.
 // 3. The draft and the live file swap places. This is the step.
 // 4. The record is saved with the new baseline alone, and the displaced file is removed.
-// After a crash, what `draft` holds tells whether step 3 happened. The live file couldn't tell us,
-// because someone may have edited it since.
+// After a crash, what the draft holds tells whether step 3 happened. The live file couldn't tell
+// us, because someone may have edited it since.
 import bytes { Bytes }
 import file_details
 import io
@@ -23,13 +23,15 @@ data Record { baseline: Baseline, pending: Pending? = none }
 Record is Bytes { is_saved = true }
 
 const record_name = "record"
-const draft_name = "draft"
-const late_edit_name = "late-edit"
 
 // Other runs on the same file wait for as long as this exists.
 pub type Store { folder: read io.Folder, state: io.Folder, live_name: Text, lock: io.Lock }
 
 fn state_name(live_name: Str) -> Text { ".{live_name}.upconf" }
+
+// These two are beside the live file, since a power cut can leave a move between folders half done.
+fn Store.draft_name(self) -> Text { ".{@live_name}.upconf-draft" }
+fn Store.late_edit_name(self) -> Text { ".{@live_name}.upconf-late-edit" }
 
 // If `file` is a symbolic link, this is about the file that it leads to, so that the link survives.
 fn with_place<T: Owned, E>(file: Path, work: fn(io.Folder, Str) -> T fails E) -> T {
@@ -70,8 +72,8 @@ pub fn Store.read_live(self) -> List<u8> { @folder.read(@live_name) }
 pub fn Store.advance(self, baseline: Baseline, next: Baseline, seen: [u8], merged: [u8]) {
   if merged == seen { return @save(Record { baseline: next }) }
 
-  @folder.stage(@live_name, merged, at: draft_name, drafts: @state)
-  @state.sync()
+  @folder.stage(@live_name, merged, at: @draft_name())
+  @folder.sync()
   @save(Record { baseline, pending: Pending { seen, merged, next } })
   is_unchanged = @read_live() == seen
   if is_unchanged { @put_draft_in_place() }
@@ -81,7 +83,7 @@ pub fn Store.advance(self, baseline: Baseline, next: Baseline, seen: [u8], merge
 
 // A swap, unlike a rename, lets us see afterward that what we displaced was what we had merged.
 fn Store.put_draft_in_place(self) {
-  draft = "{state_name(@live_name)}/{draft_name}"
+  draft = @draft_name()
   if not @folder.swap(draft, @live_name) { @folder.rename(draft, @live_name) }
 }
 
@@ -100,27 +102,31 @@ fn Store.recover(self) -> Baseline? {
   }
 
   // This comes after the save, since a pending upgrade with no draft would pass for a finished one.
-  @state.remove(draft_name)
-  if @state.exists(late_edit_name) { fail Refusal.late_edit(@state.name_of(late_edit_name)) }
+  @folder.remove(@draft_name())
+  late_edit = @late_edit_name()
+  if @folder.exists(late_edit) { fail Refusal.late_edit(@folder.name_of(late_edit)) }
   baseline
 }
 
 // Whether the draft went live. If the file that it displaced has an edit that the merge didn't see,
 // or may still get one, this sets that file aside.
 fn Store.has_landed(self, pending: Pending) -> Bool {
-  is_being_written = @state.is_open_for_writing(draft_name) == true
-  draft = @read_state(draft_name) else return true
+  is_being_written = @folder.is_open_for_writing(@draft_name()) == true
+  draft = read_if_present(@folder, @draft_name()) else return true
   if draft == pending.merged { return false }
-  if draft != pending.seen or is_being_written { @state.rename_new(draft_name, late_edit_name) }
+  if draft != pending.seen or is_being_written {
+    @folder.rename_new(@draft_name(), @late_edit_name())
+  }
+
   true
 }
 
-fn Store.read_state(self, name: Str) -> List<u8>? {
-  @state.read(name) catch io.Error { reason: :missing, .. } { none }
+fn read_if_present(folder: io.Folder, name: Str) -> List<u8>? {
+  folder.read(name) catch io.Error { reason: :missing, .. } { none }
 }
 
 fn Store.load(self) -> Record? {
-  saved = try @read_state(record_name)
+  saved = try read_if_present(@state, record_name)
   bytes.try_decode<Record>(saved) else fail Refusal.damaged(@state.name_of(record_name))
 }
 
