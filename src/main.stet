@@ -1,9 +1,11 @@
 import cli
 import io
 import printf
+import system
+import ./conflicts
 import ./ini
 import ./refusal { Refusal }
-import ./store { Baseline }
+import ./store { Baseline, Store }
 import ./upgrade
 
 // Merges a package's new default settings with the edits in a settings file.
@@ -36,26 +38,47 @@ fn print_setting(words: Str, name: ini.Name) {
   Console.print("{words} {printf.replace_control_chars(name.label().utf8_lossy())}")
 }
 
-fn upgrade_file(file: cli.File, new_defaults: ini.Document) -> u8 {
-  plan = store.with_store(file.path(), (state, baseline) => {
+fn read_answers(state: Store) -> conflicts.Answers {
+  conflicts.read_answers(state.read_conflicts()) catch conflicts.BadAnswer(bad) {
+    reason = "expected keep, take or ? at the start of the line, and then a setting"
+    fail Refusal.bad_line(state.conflicts_path(), bad.line_number, reason)
+  }
+}
+
+// Returns the plan that was followed, and where any conflicts are listed.
+fn upgrade_file(file: cli.File, new_defaults: ini.Document) -> (upgrade.Plan, Text) {
+  store.with_store(file.path(), (state, baseline) => {
     seen = state.read_live()
     old_defaults = parse("the remembered defaults", baseline.defaults)
-    planned = upgrade.plan(old_defaults, new_defaults, parse(file.text(), seen))
-    if planned is :ready(merged) {
-      state.advance(baseline, Baseline { defaults: new_defaults.bytes() }, seen, merged.bytes)
+    plan = upgrade.plan(old_defaults, new_defaults, parse(file.text(), seen), read_answers(state))
+    match plan {
+      :ready(merged) => {
+        state.advance(baseline, Baseline { defaults: new_defaults.bytes() }, seen, merged.bytes)
+        state.remove_conflicts()
+      }
+      :blocked(questions) => state.save_conflicts(conflicts.write(questions))
     }
 
-    planned
+    (plan, state.conflicts_path())
   })
+}
 
+fn report(plan: upgrade.Plan, conflicts_path: Str) -> u8 {
   match plan {
     :ready(merged) => {
       for change in merged.changes { print_setting(change.action.words, change.name) }
       exit_done
     }
-    :blocked(conflicts) => {
-      for conflict in conflicts { print_setting("conflict in", conflict.setting.name) }
-      exit_conflicts
+    :blocked(questions) => {
+      for question in questions {
+        if question.is_unsettled() { print_setting("conflict in", question.setting.name) }
+      }
+
+      path = system.unquoted_line(conflicts_path)
+      io.report(
+        exit_conflicts,
+        "upconf: nothing was changed; settle the conflicts in {path}, and run this again",
+      )
     }
   }
 }
@@ -63,7 +86,10 @@ fn upgrade_file(file: cli.File, new_defaults: ini.Document) -> u8 {
 fn run(command: Command) -> u8 {
   match command {
     :init(file, defaults) => store.track(file.path(), read_defaults(defaults, file).bytes())
-    :upgrade(file, defaults) => return upgrade_file(file, read_defaults(defaults, file))
+    :upgrade(file, defaults) => {
+      (plan, conflicts_path) = upgrade_file(file, read_defaults(defaults, file))
+      return report(plan, conflicts_path)
+    }
     :defaults(file) =>
       io.write_stdout(store.with_store(file.path(), (_, baseline) => baseline.defaults))
   }

@@ -21,6 +21,18 @@ fn refusal(message: Str) -> CommandResult {
   CommandResult { exit_code: 2, stderr: "upconf: {message}\n" }
 }
 
+const list_path = ".app.upconf/conflicts"
+
+fn blocked_by(stdout: Str) -> CommandResult {
+  stderr = "upconf: nothing was changed; settle the conflicts in {list_path}, and run this again\n"
+  CommandResult { exit_code: 1, stdout, stderr }
+}
+
+fn answer(word: Str, name: Str) {
+  list = read_file(list_path) else panic("there's no list of conflicts")
+  write_file(list_path, list.replace("\n? {name}\n", "\n{word} {name}\n"))
+}
+
 test "init remembers the defaults, and leaves the file alone" with scenarios {
   with_tracked_file(() => {
     expect run_command("defaults app") == CommandResult { stdout: v1 }
@@ -88,8 +100,7 @@ test "the defaults advance even if the file has nothing to change" with scenario
 test "a conflict holds back the whole upgrade" with scenarios {
   with_tracked_file(() => {
     write_file("v3", "port = 8080\nworkers = 4\n")
-    expect run_command("upgrade app v3")
-      == CommandResult { exit_code: 1, stdout: "conflict in port\n" }
+    expect run_command("upgrade app v3") == blocked_by("conflict in port\n")
     expect_state(edited, v1)
   })
 }
@@ -110,5 +121,46 @@ test "two upgrades at once act as if one ran after the other" with scenarios {
   with_tracked_file(() => {
     write_file("v3", "port = 80\nworkers = 8\n")
     check_concurrent("upgrade app v2", each("upgrade app v3", "defaults app", "init app v1"))
+  })
+}
+
+test "the file stays as it was until the last conflict is settled" with scenarios {
+  with_tracked_file(() => {
+    write_file("app", "port = 81\nworkers = 3 # why\ndebug = no\n")
+    write_file("v3", "port = 8080\nworkers = 4\ndebug = yes\n")
+    expect run_command("upgrade app v3") == blocked_by("conflict in port\nconflict in workers\n")
+    answer("keep", "port")
+    expect run_command("upgrade app v3") == blocked_by("conflict in workers\n")
+    expect_state("port = 81\nworkers = 3 # why\ndebug = no\n", v1)
+
+    answer("take", "workers")
+    expect run_command("upgrade app v3")
+      == CommandResult { stdout: "kept your value of port\nupdated workers\nupdated debug\n" }
+    expect read_file("app") == "port = 81\nworkers = 4 # why\ndebug = yes\n"
+    expect read_file(list_path) is none
+  })
+}
+
+test "a value that's edited after it was given up is asked about again" with scenarios {
+  with_tracked_file(() => {
+    write_file("v3", "port = 8080\n")
+    expect run_command("upgrade app v3") == blocked_by("conflict in port\n")
+    answer("take", "port")
+    write_file("app", "port = 82\n")
+    expect run_command("upgrade app v3") == blocked_by("conflict in port\n")
+    expect_state("port = 82\n", v1)
+  })
+}
+
+test "a mistyped answer is reported, and the list is left to be mended" with scenarios {
+  with_tracked_file(() => {
+    write_file("v3", "port = 8080\n")
+    expect run_command("upgrade app v3").exit_code == 1
+    answer("kep", "port")
+    list = read_file(list_path)
+    expect run_command("upgrade app v3") == refusal(
+      "{list_path}:7: expected keep, take or ? at the start of the line, and then a setting"
+    )
+    expect read_file(list_path) == list
   })
 }

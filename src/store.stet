@@ -23,6 +23,7 @@ data Record { baseline: Baseline, pending: Pending? = none }
 Record is Bytes { is_saved = true }
 
 const record_name = "record"
+const conflicts_name = "conflicts"
 
 // Other runs on the same file wait for as long as this exists.
 pub type Store { folder: read io.Folder, state: io.Folder, live_name: Text, lock: io.Lock }
@@ -67,6 +68,17 @@ pub fn with_store<T: Owned, E>(file: Path, work: fn(Store, Baseline) -> T fails 
 }
 
 pub fn Store.read_live(self) -> List<u8> { @folder.read(@live_name) }
+
+pub fn Store.conflicts_path(self) -> Text { @state.name_of(conflicts_name) }
+
+pub fn Store.read_conflicts(self) -> List<u8> { read_if_present(@state, conflicts_name) else [] }
+
+pub fn Store.save_conflicts(self, list: [u8]) {
+  // The list may be open in an editor, so it's left alone if it can be.
+  if list != @read_conflicts() { @state.save(conflicts_name, list) }
+}
+
+pub fn Store.remove_conflicts(self) { @state.remove(conflicts_name) }
 
 // Replaces the live file, which has to be as it was `seen`, and moves on to the next baseline.
 pub fn Store.advance(self, baseline: Baseline, next: Baseline, seen: [u8], merged: [u8]) {

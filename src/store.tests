@@ -100,3 +100,11 @@ test "an edit during an upgrade is never lost in silence" with scenarios {
     expect live() == at_v3.replace("81", "82")
   })
 }
+
+test "whatever fails, a conflict leaves the file and its defaults alone" with scenarios {
+  with_tracked_file(true, () => {
+    write_file("clash", "port = 8080\nworkers = 4\n")
+    expect simulate(() => run_command("upgrade etc/app clash")).exit_code != 0
+    expect live() == at_v1 and remembered() == v1
+  })
+}

@@ -1,4 +1,5 @@
 // Works out a whole upgrade, from the three documents to the new file's bytes.
+import ./conflicts { Answers }
 import ./ini { Document, Name, Values }
 import ./merge { Question, Setting }
 import ./rewrite
@@ -18,8 +19,14 @@ pub data Merged { bytes: List<u8>, changes: List<Change> }
 // A blocked plan lists every conflict, including those that have an answer.
 pub type Plan = ready(Merged) | blocked(List<Question>)
 
-pub fn plan(old_defaults: Document, new_defaults: Document, local: Document) -> Plan {
-  questions = compare(old_defaults, new_defaults, local).map(setting => Question { setting })
+pub fn plan(
+  old_defaults: Document,
+  new_defaults: Document,
+  local: Document,
+  answers: Answers,
+) -> Plan {
+  questions = compare(old_defaults, new_defaults, local)
+    .map(setting => Question { setting, answer: answers.about(setting) })
   match merge.merge(questions) {
     :conflicts => :blocked(questions.filter(question => question.setting.is_conflict()))
     :merged(values) => :ready(carry_out(questions, values, new_defaults, local))

@@ -1,5 +1,5 @@
 fn planned(was: Str, now: Str, local: Str) -> Plan {
-  plan(ini.parse(was), ini.parse(now), ini.parse(local))
+  plan(ini.parse(was), ini.parse(now), ini.parse(local), Answers())
 }
 
 test "each setting is merged by itself, and reported if its default changed" {
@@ -22,8 +22,8 @@ test "spacing, comments and order aren't edits" {
 }
 
 test "a blocked plan lists just the conflicts" {
-  :blocked(conflicts) = planned("a=1\nb=1\n", "a=2\nb=2\n", "a=1\nb=3\n") else panic("ready")
-  expect conflicts.map(conflict => conflict.setting.name.key.utf8_lossy()) == ["b"]
+  :blocked(listed) = planned("a=1\nb=1\n", "a=2\nb=2\n", "a=1\nb=3\n") else panic("ready")
+  expect listed.map(conflict => conflict.setting.name.key.utf8_lossy()) == ["b"]
 }
 
 // Files are generated from few names and values, so that they often overlap.
@@ -113,8 +113,8 @@ test "an upgrade matches the model, keeps every comment and can be repeated" (
   })
 
   match planned(written(was, "old").0, now_text, local_text) {
-    :blocked(conflicts) => {
-      expect conflicts.size == expected.count(values => values is none) > 0
+    :blocked(listed) => {
+      expect listed.size == expected.count(values => values is none) > 0
     }
     :ready(merged) => {
       for at, place in Place.all { expect expected[at] == values_in(merged.bytes, place) }
