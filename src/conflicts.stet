@@ -33,6 +33,14 @@ fn add_detail(edit out: List<u8>, detail: [u8]) { out.append(concat(["\n    ", d
 
 fn description(setting: Setting) -> List<u8> {
   var out = setting.name.label()
+  for name in setting.former_names {
+    add_detail(edit out, concat(["renamed from ", name.label()]))
+  }
+
+  if setting.is_folded {
+    add_detail(edit out, "several settings have become this one")
+  }
+
   add_values(edit out, "old default", setting.old_default)
   add_values(edit out, "new default", setting.new_default)
   add_values(edit out, "yours", setting.local)

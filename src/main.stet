@@ -5,6 +5,7 @@ import system
 import ./conflicts
 import ./ini
 import ./refusal { Refusal }
+import ./renames { Renames }
 import ./store { Baseline, Store }
 import ./upgrade
 
@@ -12,9 +13,13 @@ import ./upgrade
 data Options { command: Command }
 
 type Command =
-  | init(file: cli.File, defaults: cli.File)     // remember the defaults that FILE started from
-  | upgrade(file: cli.File, defaults: cli.File)  // merge new defaults into FILE
-  | defaults(file: cli.File)                     // print the defaults that are remembered for FILE
+  | init(file: cli.File, defaults: cli.File)  // remember the defaults that FILE started from
+  | upgrade(file: cli.File, defaults: cli.File, Upgrade)  // merge new defaults into FILE
+  | defaults(file: cli.File)  // print the defaults that are remembered for FILE
+
+data Upgrade {
+  renames: cli.File?,  // the settings that have new names, as lines of `old -> new`
+}
 
 Options is cli.Cli { command as "COMMAND" }
 
@@ -33,9 +38,29 @@ fn read_defaults(defaults: cli.File, file: cli.File) -> ini.Document {
   parse(defaults.text(), io.read(defaults.path()))
 }
 
-// Values may be secrets, and this may end up in a package manager's log, so it has only the name.
-fn print_setting(words: Str, name: ini.Name) {
-  Console.print("{words} {printf.replace_control_chars(name.label().utf8_lossy())}")
+fn read_release(defaults: cli.File, options: Upgrade, file: cli.File) -> upgrade.Release {
+  document = read_defaults(defaults, file)
+  list = options.renames else return upgrade.Release { defaults: document, renames: Renames() }
+  declared = renames.parse(io.read(list.path()), document.settings()) catch renames.BadRename(bad) {
+    fail Refusal.bad_line(list.text(), bad.line_number, bad.problem.message)
+  }
+
+  upgrade.Release { defaults: document, renames: declared }
+}
+
+fn shown(name: ini.Name) -> Text { printf.replace_control_chars(name.label().utf8_lossy()) }
+
+// Values may be secrets, and this may end up in a package manager's log, so it has only names.
+fn describe(change: upgrade.Change) -> Text {
+  name = shown(change.name)
+  match change.action {
+    :added => "added {name}"
+    :updated => "updated {name}"
+    :removed => "removed {name}"
+    :kept => "kept your value of {name}"
+    :left_deleted => "left deleted {name}"
+    :renamed(from) => "renamed {shown(from)} to {name}"
+  }
 }
 
 fn read_answers(state: Store) -> conflicts.Answers {
@@ -46,14 +71,14 @@ fn read_answers(state: Store) -> conflicts.Answers {
 }
 
 // Returns the plan that was followed, and where any conflicts are listed.
-fn upgrade_file(file: cli.File, new_defaults: ini.Document) -> (upgrade.Plan, Text) {
+fn upgrade_file(file: cli.File, release: upgrade.Release) -> (upgrade.Plan, Text) {
   store.with_store(file.path(), (state, baseline) => {
     seen = state.read_live()
     old_defaults = parse("the remembered defaults", baseline.defaults)
-    plan = upgrade.plan(old_defaults, new_defaults, parse(file.text(), seen), read_answers(state))
+    plan = upgrade.plan(old_defaults, release, parse(file.text(), seen), read_answers(state))
     match plan {
       :ready(merged) => {
-        state.advance(baseline, Baseline { defaults: new_defaults.bytes() }, seen, merged.bytes)
+        state.advance(baseline, Baseline { defaults: release.defaults.bytes() }, seen, merged.bytes)
         state.remove_conflicts()
       }
       :blocked(questions) => state.save_conflicts(conflicts.write(questions))
@@ -66,12 +91,12 @@ fn upgrade_file(file: cli.File, new_defaults: ini.Document) -> (upgrade.Plan, Te
 fn report(plan: upgrade.Plan, conflicts_path: Str) -> u8 {
   match plan {
     :ready(merged) => {
-      for change in merged.changes { print_setting(change.action.words, change.name) }
+      for change in merged.changes { Console.print(describe(change)) }
       exit_done
     }
     :blocked(questions) => {
       for question in questions {
-        if question.is_unsettled() { print_setting("conflict in", question.setting.name) }
+        if question.is_unsettled() { Console.print("conflict in {shown(question.setting.name)}") }
       }
 
       path = system.unquoted_line(conflicts_path)
@@ -86,8 +111,8 @@ fn report(plan: upgrade.Plan, conflicts_path: Str) -> u8 {
 fn run(command: Command) -> u8 {
   match command {
     :init(file, defaults) => store.track(file.path(), read_defaults(defaults, file).bytes())
-    :upgrade(file, defaults) => {
-      (plan, conflicts_path) = upgrade_file(file, read_defaults(defaults, file))
+    :upgrade(file, defaults, options) => {
+      (plan, conflicts_path) = upgrade_file(file, read_release(defaults, options, file))
       return report(plan, conflicts_path)
     }
     :defaults(file) =>

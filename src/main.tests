@@ -164,3 +164,37 @@ test "a mistyped answer is reported, and the list is left to be mended" with sce
     expect read_file(list_path) == list
   })
 }
+
+test "an upgrade follows renames, and following them again does nothing" with scenarios {
+  with_tracked_file(() => {
+    write_file("v3", "threads = 4\n[net]\nlisten = 80\nverbose = no\n")
+    write_file("moved", "port -> [net] listen\nworkers -> threads\ndebug -> [net] verbose\n")
+    expect run_command("upgrade app v3 --renames moved") == CommandResult {
+      stdout: "renamed workers to threads\nupdated threads\nrenamed port to [net] listen\n",
+    }
+
+    expect run_command("upgrade app v3 --renames moved") == CommandResult {}
+    expect read_file("app") == "threads = 4\n\n[net]\n# ours\nlisten = 81\n"
+  })
+}
+
+test "settings that are folded together can all be kept" with scenarios {
+  with_tracked_file(() => {
+    write_file("v3", "workers = 2\n")
+    write_file("moved", "port -> workers\n")
+    expect run_command("upgrade app v3 --renames moved") == blocked_by("conflict in workers\n")
+    expect scenarios.holds(read_file(list_path), "    renamed from port\n    several settings")
+    answer("keep", "workers")
+    expect run_command("upgrade app v3 --renames moved").exit_code == 0
+    expect read_file("app") == "# ours\nworkers = 81\nworkers = 2\n"
+  })
+}
+
+test "a bad list of renames stops the upgrade" with scenarios {
+  with_tracked_file(() => {
+    write_file("moved", "\nport -> listen\n")
+    expect run_command("upgrade app v2 --renames moved")
+      == refusal("moved:2: the old name is still in the new defaults")
+    expect_state(edited, v1)
+  })
+}

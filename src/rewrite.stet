@@ -1,5 +1,6 @@
 // Changes some settings of a document, and keeps all of its comments and its other lines.
 import ./ini { Content, Document, Entry, Line, Name }
+import ./renames { Renames }
 
 // The lines to add to each section.
 type Additions = Map<List<u8>, List<Content>>
@@ -47,6 +48,29 @@ pub fn with_defaults(local: Document, defaults: Document, names: Set<Name>) -> D
   }
 
   Document { ..local, lines: with_additions(lines, additions, usual_ending(local)) }
+}
+
+// Gives each setting its new name. One that changes section takes the comments above it along.
+pub fn with_renames(document: Document, declared: Renames) -> Document {
+  var lines = List<Line>(), additions = Additions()
+  for at, line in document.lines {
+    :entry(entry) = line.content else {
+      lines.push(line)
+      continue
+    }
+
+    renamed = Entry { ..entry, name: declared.follow(entry.name) }
+    if renamed.name.section == entry.name.section {
+      lines.push(Line { ..line, content: :entry(renamed) })
+    } else {
+      comment_count = at - comments_start(document.lines, at)
+      edit moved = additions.get_or_insert(renamed.name.section, [])
+      for comment in lines.split_off(lines.size - comment_count) { moved.push(comment.content) }
+      moved.push(:entry(renamed))
+    }
+  }
+
+  Document { ..document, lines: with_additions(lines, additions, usual_ending(document)) }
 }
 
 fn entries_by_name(document: Document) -> Map<Name, List<Entry>> {

@@ -1,5 +1,15 @@
-fn planned(was: Str, now: Str, local: Str) -> Plan {
-  plan(ini.parse(was), ini.parse(now), ini.parse(local), Answers())
+fn planned(was: Str, now: Str, local: Str, renamed: Str = "") -> Plan {
+  plan(ini.parse(was), release_of(now, renamed), ini.parse(local), Answers())
+}
+
+fn release_of(now: Str, renamed: Str) -> Release {
+  defaults = ini.parse(now)
+  Release { defaults, renames: renames.parse(renamed, defaults.settings()) }
+}
+
+fn outcome(was: Str, now: Str, local: Str, renamed: Str) -> Text {
+  :ready(merged) = planned(was, now, local, renamed) else return "conflict"
+  merged.bytes.utf8_lossy()
 }
 
 test "each setting is merged by itself, and reported if its default changed" {
@@ -24,6 +34,36 @@ test "spacing, comments and order aren't edits" {
 test "a blocked plan lists just the conflicts" {
   :blocked(listed) = planned("a=1\nb=1\n", "a=2\nb=2\n", "a=1\nb=3\n") else panic("ready")
   expect listed.map(conflict => conflict.setting.name.key.utf8_lossy()) == ["b"]
+}
+
+test "a renamed setting is merged as if it had always had its new name" {
+  expect outcome("a = 1\n", "b = 2\n", "a=1 # why\n", "a -> b") == "b=2 # why\n"
+  expect outcome("a = 1\n", "b = 1\n", "a = 3\n", "a -> b") == "b = 3\n"
+  expect outcome("a = 1\n", "b = 2\n", "# a = 1\n", "a -> b") == "# a = 1\n"
+  expect outcome("a = 1\n", "b = 2\n", "a = 3\n", "a -> b") == "conflict"
+  expect outcome("", "", "a = 3\n", "a -> b") == "b = 3\n"
+}
+
+test "a setting that moves to another section takes its comments along" {
+  expect outcome(
+    was: "[s]\na = 1\n[t]\nx = 1\n",
+    now: "[t]\nx = 1\nb = 1\n",
+    local: "[s]\n# stays\n\n# moves\na = 3 # too\n[t]\nx = 1\n",
+    renamed: "[s] a -> [t] b",
+  ) == "[s]\n# stays\n\n[t]\nx = 1\n# moves\nb = 3 # too\n"
+}
+
+test "a rename that the administrator has already made is respected" {
+  expect outcome("a = 1\n", "b = 1\n", "b = 3\n", "a -> b") == "b = 3\n"
+}
+
+test "a rename onto another setting is a conflict, unless both are untouched" {
+  expect outcome("a = 1\n", "b = 1\n", "a = 1\nb = 3\n", "a -> b") == "conflict"
+  expect outcome("a = 1\nb = 2\n", "b = 1\n", "a = 1\nb = 2\n", "a -> b") == "b = 1\n"
+
+  // The values are the same once the names are gone, and `b` would come back from being deleted.
+  expect outcome("a = 1\nb = 2\n", "b = 1\n", "b = 1\na = 2\n", "a -> b") == "conflict"
+  expect outcome("a = 1\nb = 2\n", "b = 1\n", "a = 1\n", "a -> b") == "conflict"
 }
 
 // Files are generated from few names and values, so that they often overlap.
@@ -65,9 +105,9 @@ fn values_at(items: [Item], place: Place) -> List<Text> {
   items.filter(item => item.place == place).map(item => "{item.value.text}")
 }
 
-fn values_in(file: [u8], place: Place) -> List<Text> {
+fn values_in(file: [u8], label: Str) -> List<Text> {
   for name, values in ini.parse(file).settings() {
-    if name.label() == place.label.bytes { return values.map(value => value.utf8_lossy()) }
+    if name.label() == label.bytes { return values.map(value => value.utf8_lossy()) }
   }
 
   []
@@ -117,10 +157,39 @@ test "an upgrade matches the model, keeps every comment and can be repeated" (
       expect listed.size == expected.count(values => values is none) > 0
     }
     :ready(merged) => {
-      for at, place in Place.all { expect expected[at] == values_in(merged.bytes, place) }
+      for at, place in Place.all { expect expected[at] == values_in(merged.bytes, place.label) }
       for comment in comments { expect merged.bytes.contains(comment) }
       expect planned(now_text, now_text, merged.bytes.utf8_lossy())
         == :ready(Merged { bytes: merged.bytes, changes: [] })
     }
+  }
+}
+
+test "a rename changes nothing but the name" (
+  was: List<Item>,
+  now: List<Item>,
+  edits: List<Edit>,
+  added: Item?,
+  from: Place,
+) {
+  to = each("c", "[s] c", "[u] c")
+  (local_text, comments) = written(edited(was, edits, added), "mine")
+  was_text = written(was, "old").0
+  (section, key) = to.cut(' ')
+  var now_text = written(now.filter(item => item.place != from), "new").0
+  moved = values_at(now, from).map(value => "{key else section} = {value}\n").join("")
+  now_text = if key is none { moved + now_text } else { "{now_text}\n{section}\n{moved}" }
+
+  plain = planned(was_text, written(now, "new").0, local_text)
+  renamed = planned(was_text, now_text, local_text, "{from.label} -> {to}")
+  expect (plain is :ready(_)) == (renamed is :ready(_))
+  if plain is :ready(expected) and renamed is :ready(merged) {
+    for place in Place.all {
+      label = if place == from { to } else { place.label }
+      expect values_in(merged.bytes, label) == values_in(expected.bytes, place.label)
+    }
+
+    expect values_in(merged.bytes, from.label).is_empty()
+    for comment in comments { expect merged.bytes.contains(comment) }
   }
 }
