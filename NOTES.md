@@ -5,6 +5,9 @@
   doesn't understand, since a guess could damage a setting.
 - **Is it a conflict when the administrator and the package both change a value?** Here it is, and so
   is a changed value whose setting the package drops. A deletion never is: it just stands.
+- **Is a changed value still the administrator's once the default has caught up with it?** Here it
+  is, so the next change of that default is a conflict, until they answer `take`. In the same way a
+  deleted setting stays deleted if the package drops it and later brings it back.
 
 ## Rules that must always hold
 1. A value that I changed or added is never replaced or dropped unless I say so.

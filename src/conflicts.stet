@@ -41,6 +41,10 @@ fn description(setting: Setting) -> List<u8> {
     add_detail(edit out, "several settings have become this one")
   }
 
+  if setting.local == setting.old_default {
+    add_detail(edit out, "yours is the same as the old default, but it was your choice")
+  }
+
   add_values(edit out, "old default", setting.old_default)
   add_values(edit out, "new default", setting.new_default)
   add_values(edit out, "yours", setting.local)

@@ -74,11 +74,16 @@ fn read_answers(state: Store) -> conflicts.Answers {
 fn upgrade_file(file: cli.File, release: upgrade.Release) -> (upgrade.Plan, Text) {
   store.with_store(file.path(), (state, baseline) => {
     seen = state.read_live()
-    old_defaults = parse("the remembered defaults", baseline.defaults)
-    plan = upgrade.plan(old_defaults, release, parse(file.text(), seen), read_answers(state))
+    previous = upgrade.Previous {
+      defaults: parse("the remembered defaults", baseline.defaults),
+      hidden_edits: baseline.hidden_edits,
+    }
+
+    plan = upgrade.plan(previous, release, parse(file.text(), seen), read_answers(state))
     match plan {
       :ready(merged) => {
-        state.advance(baseline, Baseline { defaults: release.defaults.bytes() }, seen, merged.bytes)
+        next = Baseline { defaults: release.defaults.bytes(), hidden_edits: merged.hidden_edits }
+        state.advance(baseline, next, seen, merged.bytes)
         state.remove_conflicts()
       }
       :blocked(questions) => state.save_conflicts(conflicts.write(questions))

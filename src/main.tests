@@ -198,3 +198,30 @@ test "a bad list of renames stops the upgrade" with scenarios {
     expect_state(edited, v1)
   })
 }
+
+fn upgrade_to(defaults: Str, options: Str = "") -> CommandResult {
+  write_file("next", defaults)
+  run_command("upgrade app next{options}")
+}
+
+test "a deleted setting stays deleted when the package drops it and brings it back" with scenarios {
+  with_tracked_file(() => {
+    write_file("moved", "debug -> verbose\n")
+    expect upgrade_to("port = 80\nworkers = 2\n") == CommandResult {}
+    expect upgrade_to("port = 80\nworkers = 2\n", " --renames moved") == CommandResult {}
+    expect upgrade_to("port = 80\nworkers = 2\nverbose = yes\n")
+      == CommandResult { stdout: "left deleted verbose\n" }
+    expect read_file("app") == edited
+  })
+}
+
+test "a value that became the default is still mine, until I give it up" with scenarios {
+  with_tracked_file(() => {
+    expect upgrade_to("port = 81\nworkers = 2\n") == CommandResult {}
+    expect upgrade_to("port = 82\nworkers = 2\n") == blocked_by("conflict in port\n")
+    expect scenarios.holds(read_file(list_path), "but it was your choice")
+    answer("take", "port")
+    expect upgrade_to("port = 82\nworkers = 2\n") == CommandResult { stdout: "updated port\n" }
+    expect upgrade_to("port = 83\nworkers = 2\n") == CommandResult { stdout: "updated port\n" }
+  })
+}

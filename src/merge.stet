@@ -32,7 +32,7 @@ pub fn Setting.is_conflict(self) -> Bool {
 pub fn Question.is_unsettled(self) -> Bool { @setting.is_conflict() and @answer is none }
 
 // Whether the administrator's side prevails.
-fn Question.keeps_local(self) -> Bool {
+pub fn Question.keeps_local(self) -> Bool {
   @setting.is_edited() and not (@setting.is_conflict() and @answer == :use_default)
 }
 

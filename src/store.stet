@@ -10,10 +10,14 @@
 import bytes { Bytes }
 import file_details
 import io
+import ./ini
 import ./refusal { Refusal }
 
 // What the next upgrade has to know about the last one.
-pub data Baseline { defaults: List<u8> }
+pub data Baseline {
+  defaults: List<u8>,
+  hidden_edits: List<ini.Name> = [],  // the edits that the defaults have come to match
+}
 
 // `seen` is the live file that `merged` was made from. They always differ.
 data Pending { seen: List<u8>, merged: List<u8>, next: Baseline }

@@ -12,13 +12,18 @@ pub type Action = added | updated | removed | kept | left_deleted | renamed(from
 
 pub data Change { action: Action, name: Name }
 
-pub data Merged { bytes: List<u8>, changes: List<Change> }
+// `hidden_edits` are the edits that match the new defaults, such as the deletion of a setting that
+// the package has now dropped. The next upgrade couldn't find them by comparing the files.
+pub data Merged { bytes: List<u8>, changes: List<Change>, hidden_edits: List<Name> }
+
+// What the last upgrade left.
+pub data Previous { defaults: Document, hidden_edits: List<Name> = [] }
 
 // A blocked plan lists every conflict, including those that have an answer.
 pub type Plan = ready(Merged) | blocked(List<Question>)
 
-pub fn plan(old_defaults: Document, release: Release, local: Document, answers: Answers) -> Plan {
-  questions = compare(old_defaults, release, local)
+pub fn plan(previous: Previous, release: Release, local: Document, answers: Answers) -> Plan {
+  questions = compare(previous, release, local)
     .map(setting => Question { setting, answer: answers.about(setting) })
   match merge.merge(questions) {
     :conflicts => :blocked(questions.filter(question => question.setting.is_conflict()))
@@ -27,23 +32,21 @@ pub fn plan(old_defaults: Document, release: Release, local: Document, answers: 
 }
 
 // Lines up every setting that any of the three documents has, under its new name.
-fn compare(old_defaults: Document, release: Release, local: Document) -> List<Setting> {
-  was = rewrite.with_renames(old_defaults, release.renames).settings()
+fn compare(previous: Previous, release: Release, local: Document) -> List<Setting> {
+  was = rewrite.with_renames(previous.defaults, release.renames).settings()
   ours = rewrite.with_renames(local, release.renames).settings()
   now = release.defaults.settings()
 
   // Edits are found under the old names, since folding two settings together can hide one.
-  shipped = old_defaults.settings()
+  shipped = previous.defaults.settings()
   found = local.settings()
-  edited = Set.of(
-    (shipped.keys() + found.keys())
-      .filter(name => shipped.get(name) != found.get(name))
-      .map(name => release.renames.follow(name))
-  )
+  visible_edits =
+    (shipped.keys() + found.keys()).filter(name => shipped.get(name) != found.get(name))
+  edited = Set.of((visible_edits + previous.hidden_edits).map(name => release.renames.follow(name)))
   shipped_as = shipped.keys().group_by(name => release.renames.follow(name))
   found_as = found.keys().group_by(name => release.renames.follow(name))
 
-  Set.of(now.keys() + ours.keys() + was.keys()).map(name => {
+  Set.of(now.keys() + ours.keys() + was.keys() + edited.keys()).map(name => {
     local_names = found_as.get(name) else []
     Setting {
       name,
@@ -70,11 +73,13 @@ fn action(setting: Setting, merged: Values) -> Action? {
 
 fn carry_out(questions: [Question], values: [Values], release: Release, local: Document) -> Merged {
   var decided = ini.Settings(), replaced = Set<Name>(), changes = List<Change>()
+  var hidden_edits = List<Name>()
   for at, question in questions {
     name = question.setting.name
     merged = values[at]
     if not merged.is_empty() { decided[name] = merged }
     if merged != question.setting.local { replaced.add(name) }
+    if question.keeps_local() and merged == question.setting.new_default { hidden_edits.push(name) }
     for former in question.setting.former_names {
       changes.push(Change { action: :renamed(former), name })
     }
@@ -90,5 +95,5 @@ fn carry_out(questions: [Question], values: [Values], release: Release, local: D
   // The rules are proved and the rewriting isn't, so no file is used until it has been read back.
   written = ini.parse(bytes) catch _ { panic("the merged file can't be read") }
   if written.settings() != decided { panic("the merged file doesn't have the decided values") }
-  Merged { bytes, changes }
+  Merged { bytes, changes, hidden_edits }
 }

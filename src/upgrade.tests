@@ -1,5 +1,5 @@
 fn planned(was: Str, now: Str, local: Str, renamed: Str = "") -> Plan {
-  plan(ini.parse(was), release_of(now, renamed), ini.parse(local), Answers())
+  plan(Previous { defaults: ini.parse(was) }, release_of(now, renamed), ini.parse(local), Answers())
 }
 
 fn release_of(now: Str, renamed: Str) -> Release {
@@ -159,8 +159,11 @@ test "an upgrade matches the model, keeps every comment and can be repeated" (
     :ready(merged) => {
       for at, place in Place.all { expect expected[at] == values_in(merged.bytes, place.label) }
       for comment in comments { expect merged.bytes.contains(comment) }
-      expect planned(now_text, now_text, merged.bytes.utf8_lossy())
-        == :ready(Merged { bytes: merged.bytes, changes: [] })
+      previous = Previous { defaults: ini.parse(now_text), hidden_edits: merged.hidden_edits }
+      :ready(again) = plan(previous, release_of(now_text, ""), ini.parse(merged.bytes), Answers())
+        else panic("blocked")
+      expect again.bytes == merged.bytes and again.changes.is_empty()
+      expect Set.of(again.hidden_edits) == Set.of(merged.hidden_edits)
     }
   }
 }
@@ -191,5 +194,17 @@ test "a rename changes nothing but the name" (
 
     expect values_in(merged.bytes, from.label).is_empty()
     for comment in comments { expect merged.bytes.contains(comment) }
+  }
+}
+
+test "an edit outlasts any run of versions" (versions: List<List<Item>>, edit_made: Value?) {
+  start = if edit_made is some(value) { "a = {value.text}\n" } else { "" }
+  var previous = Previous { defaults: ini.parse("a = original\n") }, file = copy start.bytes
+  for items in versions {
+    release = release_of(written(items, "new").0, "")
+    :ready(merged) = plan(previous, release, ini.parse(file), Answers()) else continue
+    previous = Previous { defaults: release.defaults, hidden_edits: merged.hidden_edits }
+    file = merged.bytes
+    expect values_in(file, "a") == values_in(start, "a")
   }
 }
