@@ -23,6 +23,14 @@ data Upgrade {
 
 Options is cli.Cli { command as "COMMAND" }
 
+// The live file is replaced only with what the latest plan made, so never while that is blocked.
+claim before store.Store.advance(_, _, _, _, bytes) {
+  last upgrade.plan returned plan and plan is :ready(merged) and merged.bytes == bytes
+}
+
+claim never uses io.Folder.swap except [store.Store.advance]
+claim never uses io.Folder.rename except [store.Store.advance]
+
 const exit_done: u8 = 0
 const exit_conflicts: u8 = 1
 const exit_trouble: u8 = 2

@@ -23,6 +23,8 @@ pub data Previous { defaults: Document, hidden_edits: List<Name> = [] }
 pub type Plan = ready(Merged) | blocked(List<Question>)
 
 pub fn plan(previous: Previous, release: Release, local: Document, answers: Answers) -> Plan {
+  claim (result is :ready(_)) == (last merge.merge returned :merged(_))
+
   questions = compare(previous, release, local)
     .map(setting => Question { setting, answer: answers.about(setting) })
   match merge.merge(questions) {
