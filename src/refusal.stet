@@ -6,6 +6,7 @@ pub type Refusal =
   | own_defaults(file: Text)
   | not_tracked(file: Text)
   | already_tracked(file: Text)
+  | foreign_folder(folder: Text)
   | damaged(file: Text)
   | edited_meanwhile(file: Text)
   | late_edit(file: Text)
@@ -17,6 +18,7 @@ pub Refusal is Shown {
       :own_defaults(file) => "the defaults have to be the package's own copy, and not {file} itself"
       :not_tracked(file) => "{file} has no remembered defaults; run `upconf init` first"
       :already_tracked(file) => "{file} already has other defaults; use `upconf upgrade`"
+      :foreign_folder(folder) => "{folder} belongs to another user, so it can't be trusted"
       :damaged(file) => "{file} is damaged"
       :edited_meanwhile(file) =>
         "{file} was edited during the upgrade, so it was left alone; try again"

@@ -10,6 +10,7 @@
 import bytes { Bytes }
 import file_details
 import io
+import unix { Process }
 import ./ini
 import ./refusal { Refusal }
 
@@ -47,6 +48,15 @@ fn with_place<T: Owned, E>(file: Path, work: fn(io.Folder, Str) -> T fails E) ->
 
 fn Store.new(folder: io.Folder, live_name: Str) -> Store {
   state = folder.subfolder(state_name(live_name))
+
+  // In a shared folder, a stranger could have made this one, to steer the merge or to read the
+  // file.
+  owner = file_details.metadata_of(state).user
+  is_trusted = owner == 0
+    or owner == Process.user()
+    or owner == file_details.metadata_in(folder, live_name)?.user
+  if not is_trusted { fail Refusal.foreign_folder(state.name) }
+
   lock = state.lock()
   Store { folder, state, live_name, lock }
 }

@@ -19,3 +19,40 @@ expect_exit 0 init etc/app.conf v1
 expect_exit 0 defaults etc/app.conf
 cmp v1 out
 [ "$(stat -c %a etc/.app.conf.upconf)" = 700 ]
+
+printf 'port = 80\nworkers = 4\n' > v2
+printf 'port = 80\nworkers = 8\n' > v3
+
+# A program that has the file open for writing holds the upgrade back.
+cp etc/app.conf before
+exec 3>> etc/app.conf
+expect_exit 2 upgrade etc/app.conf v2
+exec 3>&-
+cmp before etc/app.conf
+
+# The file keeps its mode, its owner and a link to it, and nothing is left lying around.
+chmod 640 etc/app.conf
+if [ "$(id -u)" = 0 ]; then chown 1234:2345 etc/app.conf; fi
+permissions=$(stat -c '%a %u %g' etc/app.conf)
+ln -s etc/app.conf link
+expect_exit 0 upgrade link v2
+printf '# ours\nport = 81\nworkers = 4\n' | cmp - etc/app.conf
+[ -L link ]
+[ "$(stat -c '%a %u %g' etc/app.conf)" = "$permissions" ]
+[ "$(LC_ALL=C ls -A etc | tr '\n' ' ')" = '.app.conf.upconf app.conf ' ]
+
+# A comment needn't be UTF-8, and the defaults can come from a pipe.
+printf '# caf\351\n' >> etc/app.conf
+cat v3 | expect_exit 0 upgrade "$PWD/etc/app.conf" /dev/stdin
+printf '# ours\nport = 81\nworkers = 8\n# caf\351\n' | cmp - etc/app.conf
+
+# A pipe is no settings file.
+mkfifo pipe
+expect_exit 2 init pipe v1
+
+# A stranger's state folder is refused. Only root can set that up.
+if [ "$(id -u)" = 0 ]; then
+  chown 4321 etc/.app.conf.upconf
+  expect_exit 2 upgrade etc/app.conf v2
+  grep -q 'belongs to another user' err
+fi
