@@ -21,7 +21,7 @@ pub data Baseline {
 }
 
 // `seen` is the live file that `merged` was made from. They always differ.
-data Pending { seen: List<u8>, merged: List<u8>, next: Baseline }
+data Pending { seen: List<u8>, merged: List<u8>, next: Baseline, is_by_rename: Bool = false }
 
 data Record { baseline: Baseline, pending: Pending? = none }
 
@@ -100,17 +100,29 @@ pub fn Store.advance(self, baseline: Baseline, next: Baseline, seen: [u8], merge
 
   @folder.stage(@live_name, merged, at: @draft_name())
   @folder.sync()
-  @save(Record { baseline, pending: Pending { seen, merged, next } })
-  is_unchanged = @read_live() == seen
-  if is_unchanged { @put_draft_in_place() }
+  pending = Pending { seen, merged, next }
+  @save(Record { baseline, pending })
+  @put_draft_in_place(baseline, pending) catch failure {
+    _ = @recover()
+    fail failure
+  }
+
   _ = @recover()
-  if not is_unchanged { fail Refusal.edited_meanwhile(@folder.name_of(@live_name)) }
 }
 
 // A swap, unlike a rename, lets us see afterward that what we displaced was what we had merged.
-fn Store.put_draft_in_place(self) {
-  draft = @draft_name()
-  if not @folder.swap(draft, @live_name) { @folder.rename(draft, @live_name) }
+fn Store.put_draft_in_place(self, baseline: Baseline, pending: Pending) {
+  @check_unchanged(pending.seen)
+  if @folder.swap(@draft_name(), @live_name) { return }
+
+  // This disk can't swap, as NFS can't.
+  @save(Record { baseline, pending: Pending { ..pending, is_by_rename: true } })
+  @check_unchanged(pending.seen)
+  @folder.rename(@draft_name(), @live_name)
+}
+
+fn Store.check_unchanged(self, seen: [u8]) {
+  if @read_live() != seen { fail Refusal.edited_meanwhile(@folder.name_of(@live_name)) }
 }
 
 // Finishes or drops any pending upgrade, and returns the baseline that goes with the live file.
@@ -127,7 +139,7 @@ fn Store.recover(self) -> Baseline? {
     @save(Record { baseline })
   }
 
-  // This comes after the save, since a pending upgrade with no draft would pass for a finished one.
+  // This comes after the save, since a pending upgrade with no draft could pass for a finished one.
   @folder.remove(@draft_name())
   late_edit = @late_edit_name()
   if @folder.exists(late_edit) { fail Refusal.late_edit(@folder.name_of(late_edit)) }
@@ -138,7 +150,12 @@ fn Store.recover(self) -> Baseline? {
 // or may still get one, this sets that file aside.
 fn Store.has_landed(self, pending: Pending) -> Bool {
   is_being_written = @folder.is_open_for_writing(@draft_name()) == true
-  draft = read_if_present(@folder, @draft_name()) else return true
+  draft = read_if_present(@folder, @draft_name()) else {
+    // A swap leaves a file there, so someone has tidied it away, and the live file is our only
+    // clue.
+    return pending.is_by_rename or @read_live() != pending.seen
+  }
+
   if draft == pending.merged { return false }
   if draft != pending.seen or is_being_written {
     @folder.rename_new(@draft_name(), @late_edit_name())

@@ -75,6 +75,18 @@ test "an edit that puts the old values back after a crash is still an edit" with
   })
 }
 
+test "removing the draft that a crash left doesn't confuse the next upgrade" with scenarios {
+  with_tracked_file(true, () => {
+    _ = simulate(() => run_command("upgrade etc/app v2"))
+    if read_file("etc/.app.upconf-draft") is not none {
+      scenarios.remove_file("etc/.app.upconf-draft")
+    }
+
+    expect run_command("upgrade etc/app v3").exit_code == 0
+    expect live() == at_v3
+  })
+}
+
 test "an edit during an upgrade is never lost in silence" with scenarios {
   with_tracked_file(true, () => {
     operation = each(1..=150)

@@ -29,6 +29,7 @@ exec 3>> etc/app.conf
 expect_exit 2 upgrade etc/app.conf v2
 exec 3>&-
 cmp before etc/app.conf
+[ ! -e etc/.app.conf.upconf-draft ]
 
 # The file keeps its mode, its owner and a link to it, and nothing is left lying around.
 chmod 640 etc/app.conf
