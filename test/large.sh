@@ -1,0 +1,34 @@
+#!/bin/sh
+# Upgrades a file of 100,000 settings, with a rename and a conflict for many of them.
+set -eu
+
+# Prints a file in which each setting has a comment, and every tenth has a value of its own.
+settings() {
+  awk -v section="$1" -v usual="$2" -v tenth="$3" 'BEGIN {
+    for (i = 0; i < 100000; i++) {
+      if (i % 100 == 0) print "[" section int(i / 100) "]"
+      print "# about " i
+      print "key" i " = " (i % 10 == 0 ? tenth : usual)
+    }
+  }'
+}
+
+settings old 1 1 > v1
+settings new 2 2 > v2
+settings old 1 3 > app
+awk 'BEGIN {
+  for (i = 0; i < 100000; i++) print "[old" int(i / 100) "] key" i " -> [new" int(i / 100) "] key" i
+}' > renames
+
+"$PROGRAM" init app v1
+code=0
+"$PROGRAM" upgrade app v2 --renames renames > out 2> err || code=$?
+[ "$code" = 1 ]
+[ "$(grep -c '^conflict in' out)" = 10000 ]
+settings old 1 3 | cmp - app
+
+sed -i 's/^?/keep/' .app.upconf/conflicts
+"$PROGRAM" upgrade app v2 --renames renames > out
+settings new 2 3 > expected
+grep -v -e '^\[old' -e '^$' app | cmp - expected
+"$PROGRAM" defaults app | cmp - v2
