@@ -17,3 +17,26 @@
 5. None of my comments is lost.
 6. My file and the remembered defaults advance together. After a kill or a power cut both are old or
    both are new, even if I edit the file before the next upgrade.
+
+## Other rules that a user would notice
+- Names and values are compared byte for byte, so case and quotes matter. Spacing, comments and the
+  order of different settings don't. A setting that's commented out is deleted.
+- A name that's repeated in a section is one setting, with a list of values in which order matters.
+- In `color = #fff` and `separator = ;` the mark is a value. In `name = # why` the value is empty.
+- A value that ends in a backslash is refused, since it may go on to the next line.
+- A new setting goes at the end of its section, with the comments above it in the defaults. A missing
+  section is added at the end of the file, even if the administrator had removed it.
+- Comments and headers in the live file are never updated or removed, even if their setting is.
+- A setting that's renamed into another section takes the comments directly above it along.
+- If renames fold several settings into one, and any of them was edited, that's a conflict unless all
+  were deleted. `keep` keeps every line, under the new name.
+- An answer counts only while the three values that it was given for stay the same.
+- What an upgrade prints has names but no values, since values may be secrets.
+- A missing file is an error, and is never created. So is naming the file as its own defaults.
+- `init` can be repeated with the same defaults, but never replaces them. To start over, remove
+  `.FILE.upconf`.
+- Restoring an older copy of the file doesn't restore its defaults, so its differences count as edits.
+- If a crash's draft is removed by hand and the file is edited too, the upgrade is taken as finished.
+- An upgrade is refused while a program has the file open for writing, where Linux can tell.
+- Runs on the same file wait for each other. Other hard links to the file keep its old contents.
+- A state folder is refused unless it belongs to root, the user or the file's owner.
