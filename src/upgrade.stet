@@ -50,9 +50,12 @@ fn compare(previous: Previous, release: Release, local: Document) -> List<Settin
 
   Set.of(now.keys() + ours.keys() + was.keys() + edited.keys()).map(name => {
     local_names = found_as.get(name) else []
+
+    // Untouched settings that are folded together may be in another order than they were shipped.
+    old_defaults = if edited.has(name) { was } else { ours }
     Setting {
       name,
-      old_default: was.get(name) else [],
+      old_default: old_defaults.get(name) else [],
       new_default: now.get(name) else [],
       local: ours.get(name) else [],
       former_names: local_names.filter(former => former != name),

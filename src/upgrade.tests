@@ -66,6 +66,10 @@ test "a rename onto another setting is a conflict, unless both are untouched" {
   expect outcome("a = 1\nb = 2\n", "b = 1\n", "a = 1\n", "a -> b") == "conflict"
 }
 
+test "moving settings around isn't an edit, even if they are then folded together" {
+  expect outcome("a = 1\nb = 2\n", "b = 5\n", "b = 2\na = 1\n", "a -> b") == "b = 5\n"
+}
+
 // Files are generated from few names and values, so that they often overlap.
 table Place | header: Str | key: Str | label: Str {
   top_a     | ""          | "a"      | "a"
