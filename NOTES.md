@@ -29,7 +29,8 @@
 - Comments and headers in the live file are never updated or removed, even if their setting is.
 - A setting that's renamed into another section takes the comments directly above it along.
 - If renames fold several settings into one, and any of them was edited, that's a conflict unless all
-  were deleted. `keep` keeps every line, under the new name.
+  were deleted. `keep` keeps every line, under the new name. A deleted setting counts as one of them,
+  even after the package has dropped it. Changing an old name to its final one by hand is no fold.
 - An answer counts only while the three values that it was given for stay the same.
 - What an upgrade prints has names but no values, since values may be secrets.
 - A missing file is an error, and is never created. So is naming the file as its own defaults.

@@ -215,6 +215,17 @@ test "a deleted setting stays deleted when the package drops it and brings it ba
   })
 }
 
+test "a rename doesn't silently bring back a setting that I deleted and the package dropped"
+    with scenarios {
+  with_tracked_file(() => {
+    expect upgrade_to("port = 80\nworkers = 2\n") == CommandResult {}
+    write_file("moved", "workers -> debug\n")
+    expect upgrade_to("port = 80\ndebug = 2\n", " --renames moved")
+      == blocked_by("conflict in debug\n")
+    expect read_file("app") == edited
+  })
+}
+
 test "a value that became the default is still mine, until I give it up" with scenarios {
   with_tracked_file(() => {
     expect upgrade_to("port = 81\nworkers = 2\n") == CommandResult {}

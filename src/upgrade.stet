@@ -45,7 +45,7 @@ fn compare(previous: Previous, release: Release, local: Document) -> List<Settin
   visible_edits =
     (shipped.keys() + found.keys()).filter(name => shipped.get(name) != found.get(name))
   edited = Set.of((visible_edits + previous.hidden_edits).map(name => release.renames.follow(name)))
-  shipped_as = shipped.keys().group_by(name => release.renames.follow(name))
+  known_as = (shipped.keys() + previous.hidden_edits).group_by(name => release.renames.follow(name))
   found_as = found.keys().group_by(name => release.renames.follow(name))
 
   Set.of(now.keys() + ours.keys() + was.keys() + edited.keys()).map(name => {
@@ -59,11 +59,23 @@ fn compare(previous: Previous, release: Release, local: Document) -> List<Settin
       new_default: now.get(name) else [],
       local: ours.get(name) else [],
       former_names: local_names.filter(former => former != name),
-      is_folded: local_names.size > 1 or (shipped_as.get(name) else []).size > 1,
+      is_folded: is_folded(name, known_as.get(name) else [], local_names),
       is_known_edit: edited.has(name),
     }
   })
 }
+
+// Whether several settings become `name`, given what the last upgrade and the local file call them.
+// An administrator who has made a rename by hand has no second setting, but just the new name.
+fn is_folded(name: Name, known_names: [Name], local_names: [Name]) -> Bool {
+  if local_names == [name] {
+    has_several(known_names)
+  } else {
+    has_several(known_names + local_names)
+  }
+}
+
+fn has_several(names: [Name]) -> Bool { names.any(name => name != names[0]) }
 
 // Returns none if there's nothing to tell the administrator about this setting.
 fn action(setting: Setting, merged: Values) -> Action? {

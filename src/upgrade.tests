@@ -66,6 +66,11 @@ test "a rename onto another setting is a conflict, unless both are untouched" {
   expect outcome("a = 1\nb = 2\n", "b = 1\n", "a = 1\n", "a -> b") == "conflict"
 }
 
+test "a setting that I added doesn't silently bring back one that I deleted" {
+  expect outcome("b = 2\n", "b = 2\n", "a = 3\n", "a -> b") == "conflict"
+  expect outcome("c = 2\n", "b = 2\n", "a = 3\n", "a -> b\nc -> b") == "conflict"
+}
+
 test "moving settings around isn't an edit, even if they are then folded together" {
   expect outcome("a = 1\nb = 2\n", "b = 5\n", "b = 2\na = 1\n", "a -> b") == "b = 5\n"
 }
