@@ -1,3 +1,5 @@
+import ./samples { Edit, Item, Place, Value, edited, values_at, values_in, written }
+
 fn planned(was: Str, now: Str, local: Str, renamed: Str = "") -> Plan {
   plan(Previous { defaults: ini.parse(was) }, release_of(now, renamed), ini.parse(local), Answers())
 }
@@ -75,76 +77,12 @@ test "moving settings around isn't an edit, even if they are then folded togethe
   expect outcome("a = 1\nb = 2\n", "b = 5\n", "b = 2\na = 1\n", "a -> b") == "b = 5\n"
 }
 
-// Files are generated from few names and values, so that they often overlap.
-table Place | header: Str | key: Str | label: Str {
-  top_a     | ""          | "a"      | "a"
-  s_a       | "[s]"       | "a"      | "[s] a"
-  s_b       | "[s]"       | "b"      | "[s] b"
-  t_b       | "[t]"       | "b"      | "[t] b"
-}
-
-table Value  | text: Str {
-  one        | "1"
-  two        | "2"
-  empty      | ""
-  color      | "#fff"
-  open_quote | "\"x"
-}
-
-type Remark = no_remark | above | beside
-data Item { place: Place, value: Value, remark: Remark }
-
-// Returns a file with these items, and the comments that are in it.
-fn written(items: [Item], author: Str, ending: Str = "\n") -> (Text, List<Text>) {
-  var lines = List<Text>(), comments = List<Text>(), header = ""
-  for at, item in items.sorted_by(item => item.place != :top_a) {
-    if item.place.header != header { lines.push(item.place.header) }
-    header = item.place.header
-    comment = "# {author} {at}."
-    is_beside = item.remark == :beside and item.value != :open_quote
-    if item.remark == :above { lines.push(comment) }
-    if item.remark == :above or is_beside { comments.push(comment) }
-    lines.push("{item.place.key} = {item.value.text}" + if is_beside { " {comment}" } else { "" })
-  }
-
-  (lines.join(ending), comments)
-}
-
-fn values_at(items: [Item], place: Place) -> List<Text> {
-  items.filter(item => item.place == place).map(item => "{item.value.text}")
-}
-
-fn values_in(file: [u8], label: Str) -> List<Text> {
-  for name, values in ini.parse(file).settings() {
-    if name.label() == label.bytes { return values.map(value => value.utf8_lossy()) }
-  }
-
-  []
-}
-
 // The spec, in its own words. None is a conflict.
 fn model(was: List<Text>, now: List<Text>, local: List<Text>) -> List<Text>? {
   if local == was { return now }        // Untouched settings take the new default.
   if local.is_empty() { return local }  // A setting they deleted stays deleted.
   if now == was or now == local { return local }
   none  // A value that the administrator changed is never silently replaced.
-}
-
-type Edit = untouched | deleted | changed(Value)
-
-// Most of a real file is as the package shipped it.
-fn edited(items: [Item], edits: [Edit], added: Item?) -> List<Item> {
-  var out = List<Item>()
-  for at, item in items {
-    match edits.get(at) else :untouched {
-      :untouched => out.push(item)
-      :deleted => {}
-      :changed(value) => out.push(Item { ..item, value })
-    }
-  }
-
-  if added is some(item) { out.push(item) }
-  out
 }
 
 test "an upgrade matches the model, keeps every comment and can be repeated" (
