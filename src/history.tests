@@ -3,10 +3,11 @@
 // settings.
 import ./conflicts { Answers }
 import ./ini
+import ./lineup { Previous, Release }
 import ./merge { Answer }
 import ./renames
 import ./samples { Edit, Item, Place, Value, edited, values_at, values_in, written }
-import ./upgrade { Plan, Previous, Release }
+import ./upgrade { Plan }
 
 data Changes { edits: List<Edit>, added: Item? }
 

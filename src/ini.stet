@@ -141,9 +141,33 @@ pub fn Document.bytes(self) -> List<u8> {
   out
 }
 
+// The values of the lines that set this name, in order.
+pub spec fn Document.values(self, name: Name) -> [List<u8>] { values_of(@lines, name) }
+
+pub spec fn values_of(lines: [Line], name: Name) -> [List<u8>] {
+  last = lines.last() else return []
+  earlier = values_of(lines[..lines.size - 1], name)
+  if last.content is :entry(entry) and entry.name == name {
+    earlier + [entry.value]
+  } else {
+    earlier
+  }
+}
+
 pub fn Document.settings(self) -> Settings {
+  claim every name: Name { (result.get(name) else []) == @values(name) }
+  claim every name: Name { result.has(name) == (@values(name).size > 0) }
+
   var settings = Settings()
-  for line in @lines {
+  for at, line in @lines {
+    invariant every name: Name {
+      (settings.get(name) else []) == values_of(@lines[..at], name)
+    }
+
+    invariant every name: Name {
+      settings.has(name) == (values_of(@lines[..at], name).size > 0)
+    }
+
     if line.content is :entry(entry) { settings.get_or_insert(entry.name, []).push(entry.value) }
   }
 

@@ -4,6 +4,7 @@ import printf
 import system
 import ./conflicts
 import ./ini
+import ./lineup { Previous, Release }
 import ./refusal { Refusal }
 import ./renames { Renames }
 import ./store { Baseline, Store }
@@ -46,14 +47,14 @@ fn read_defaults(defaults: cli.File, file: cli.File) -> ini.Document {
   parse(defaults.text(), io.read(defaults.path()))
 }
 
-fn read_release(defaults: cli.File, options: Upgrade, file: cli.File) -> upgrade.Release {
+fn read_release(defaults: cli.File, options: Upgrade, file: cli.File) -> Release {
   document = read_defaults(defaults, file)
-  list = options.renames else return upgrade.Release { defaults: document, renames: Renames() }
+  list = options.renames else return Release { defaults: document, renames: Renames() }
   declared = renames.parse(io.read(list.path()), document.settings()) catch renames.BadRename(bad) {
     fail Refusal.bad_line(list.text(), bad.line_number, bad.problem.message)
   }
 
-  upgrade.Release { defaults: document, renames: declared }
+  Release { defaults: document, renames: declared }
 }
 
 fn shown(name: ini.Name) -> Text { printf.replace_control_chars(name.label().utf8_lossy()) }
@@ -79,10 +80,10 @@ fn read_answers(state: Store) -> conflicts.Answers {
 }
 
 // Returns the plan that was followed, and where any conflicts are listed.
-fn upgrade_file(file: cli.File, release: upgrade.Release) -> (upgrade.Plan, Text) {
+fn upgrade_file(file: cli.File, release: Release) -> (upgrade.Plan, Text) {
   store.with_store(file.path(), (state, baseline) => {
     seen = state.read_live()
-    previous = upgrade.Previous {
+    previous = Previous {
       defaults: parse("the remembered defaults", baseline.defaults),
       hidden_edits: baseline.hidden_edits,
     }
