@@ -45,7 +45,7 @@ spec fn is_touched(setting: Setting) -> Bool {
 }
 
 // Keeping the local value would ignore the package's change, and taking that would lose the value.
-spec fn needs_answer(setting: Setting) -> Bool {
+pub spec fn needs_answer(setting: Setting) -> Bool {
   is_touched(setting)
     and setting.local.size > 0
     and (setting.is_folded

@@ -16,15 +16,71 @@ pub data Merged { bytes: List<u8>, changes: List<Change>, hidden_edits: List<Nam
 // A blocked plan lists every conflict, including those that have an answer.
 pub type Plan = ready(Merged) | blocked(List<Question>)
 
+// Whether the administrator has edited the setting, and hasn't given it up to settle a conflict.
+spec fn stays_mine(
+  previous: Previous,
+  release: Release,
+  local: Document,
+  answers: Answers,
+  name: Name,
+) -> Bool {
+  lineup.is_mine(previous, release.renames, local, name)
+    and not any setting in lineup.compare(previous, release, local) {
+      setting.name == name
+        and merge.needs_answer(setting)
+        and answers.about(setting) == :use_default
+    }
+}
+
 pub fn plan(previous: Previous, release: Release, local: Document, answers: Answers) -> Plan {
   claim (result is :ready(_)) == (last merge.merge returned :merged(_))
-
-  questions = lineup.compare(previous, release, local)
-    .map(setting => Question { setting, answer: answers.about(setting) })
-  match merge.merge(questions) {
-    :conflicts => :blocked(questions.filter(question => question.setting.is_conflict()))
-    :merged(values) => :ready(carry_out(questions, values, release, local))
+  claim (result is :blocked(_)) == any setting in lineup.compare(previous, release, local) {
+    merge.needs_answer(setting) and answers.about(setting) is none
   }
+
+  // In the new file, what stays mine has my values, and everything else has the new defaults.
+  claim if result is :ready(merged) {
+    every name: Name {
+      ini.parse(merged.bytes).values(name)
+        == if stays_mine(previous, release, local, answers, name) {
+          lineup.renamed_values(local, release.renames, name)
+        } else {
+          release.defaults.values(name)
+        }
+    }
+  }
+
+  // The next upgrade will take exactly those settings for edits.
+  claim if result is :ready(merged) {
+    next = Previous { defaults: release.defaults, hidden_edits: merged.hidden_edits }
+    every name: Name {
+      lineup.is_edit(next, ini.parse(merged.bytes), name)
+        == stays_mine(previous, release, local, answers, name)
+    }
+  }
+
+  settings = lineup.compare(previous, release, local)
+  questions = settings.map(setting => Question { setting, answer: answers.about(setting) })
+  :merged(values) = merge.merge(questions)
+    else return :blocked(questions.filter(question => question.setting.is_conflict()))
+  merged = carry_out(questions, values, release, local)
+  spec written = ini.parse(merged.bytes)
+  prove every question in questions {
+    question.keeps_local() == stays_mine(previous, release, local, answers, question.setting.name)
+  }
+
+  prove every at, question in questions {
+    values[at]
+      == if question.keeps_local() { question.setting.local } else { question.setting.new_default }
+  }
+
+  prove every name: Name {
+    if not questions.any(question => question.setting.name == name) {
+      not lineup.is_in_play(previous, release, local, name) and written.values(name).size == 0
+    }
+  }
+
+  :ready(merged)
 }
 
 // Returns none if there's nothing to tell the administrator about this setting.
@@ -39,9 +95,43 @@ fn action(setting: Setting, merged: Values) -> Action? {
 }
 
 fn carry_out(questions: [Question], values: [Values], release: Release, local: Document) -> Merged {
+  proved require values.size == questions.size
+    and questions.all_distinct(question => question.setting.name)
+  claim ini.parse(result.bytes) returns written
+    and (every at, question in questions { written.values(question.setting.name) == values[at] })
+    and every name: Name {
+      written.values(name).size == 0 or any question in questions { question.setting.name == name }
+    }
+
+  claim every at, question in questions {
+    result.hidden_edits.has(question.setting.name)
+      == (question.keeps_local() and values[at] == question.setting.new_default)
+  }
+
+  claim every name in result.hidden_edits {
+    any question in questions { question.setting.name == name }
+  }
+
   var decided = ini.Settings(), replaced = Set<Name>(), changes = List<Change>()
   var hidden_edits = List<Name>()
   for at, question in questions {
+    invariant every i in 0..at {
+      (decided.get(questions[i].setting.name) else []) == values[i]
+    }
+
+    invariant every other, _ in decided {
+      any i in 0..at { questions[i].setting.name == other }
+    }
+
+    invariant every i in 0..at {
+      hidden_edits.has(questions[i].setting.name)
+        == (questions[i].keeps_local() and values[i] == questions[i].setting.new_default)
+    }
+
+    invariant every other in hidden_edits {
+      any i in 0..at { questions[i].setting.name == other }
+    }
+
     name = question.setting.name
     merged = values[at]
     if not merged.is_empty() { decided[name] = merged }
