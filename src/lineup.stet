@@ -25,6 +25,32 @@ spec fn arrivals(lines: [Line], declared: Renames, name: Name, has_moved: Bool) 
   }
 }
 
+// A rename loses no value.
+pub proof fn value_arrives(lines: [Line], declared: Renames, name: Name, value: List<u8>) {
+  claim if ini.values_of(lines, name).has(value) {
+    new_name = declared.follow(name)
+    arrivals(lines, declared, new_name, name.section != new_name.section).has(value)
+  }
+
+  if lines.size > 0 {
+    value_arrives(lines[..lines.size - 1], declared, name, value)
+  }
+}
+
+// A name that no line is renamed to or from has just the values that it had.
+pub proof fn lone_name_keeps_its_values(lines: [Line], declared: Renames, name: Name) {
+  claim if declared.follow(name) == name and every other: Name {
+    other == name or declared.follow(other) != name or ini.values_of(lines, other).size == 0
+  } {
+    arrivals(lines, declared, name, false) == ini.values_of(lines, name)
+      and arrivals(lines, declared, name, true).size == 0
+  }
+
+  if lines.size > 0 {
+    lone_name_keeps_its_values(lines[..lines.size - 1], declared, name)
+  }
+}
+
 // Whether the administrator has changed, added or deleted the setting with this old name.
 pub spec fn is_edit(previous: Previous, local: Document, name: Name) -> Bool {
   previous.hidden_edits.has(name) or local.values(name) != previous.defaults.values(name)
@@ -43,7 +69,7 @@ spec fn is_known(previous: Previous, name: Name) -> Bool {
 
 // Whether two settings get this new name. A line that already has it, in a file with no line for
 // the old name, is a rename that was made by hand.
-spec fn is_fold(previous: Previous, declared: Renames, local: Document, name: Name) -> Bool {
+pub spec fn is_fold(previous: Previous, declared: Renames, local: Document, name: Name) -> Bool {
   any a: Name, b: Name {
     a != b
       and declared.follow(a) == name

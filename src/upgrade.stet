@@ -1,8 +1,11 @@
 // Works out a whole upgrade, from the three documents to the new file's bytes.
+part promises
+
 import ./conflicts { Answers }
 import ./ini { Document, Name, Values }
 import ./lineup { Previous, Release }
-import ./merge { Question, Setting }
+import ./merge { Answer, Question, Setting }
+import ./renames
 import ./rewrite
 
 pub type Action = added | updated | removed | kept | left_deleted | renamed(from: Name)
@@ -39,9 +42,10 @@ pub fn plan(previous: Previous, release: Release, local: Document, answers: Answ
   }
 
   // In the new file, what stays mine has my values, and everything else has the new defaults.
+  claim lineup.compare(previous, release, local) returns _
   claim if result is :ready(merged) {
-    every name: Name {
-      ini.parse(merged.bytes).values(name)
+    ini.parse(merged.bytes) returns written and every name: Name {
+      written.values(name)
         == if stays_mine(previous, release, local, answers, name) {
           lineup.renamed_values(local, release.renames, name)
         } else {
@@ -64,7 +68,7 @@ pub fn plan(previous: Previous, release: Release, local: Document, answers: Answ
   :merged(values) = merge.merge(questions)
     else return :blocked(questions.filter(question => question.setting.is_conflict()))
   merged = carry_out(questions, values, release, local)
-  spec written = ini.parse(merged.bytes)
+  spec read_back = ini.parse(merged.bytes)
   prove every question in questions {
     question.keeps_local() == stays_mine(previous, release, local, answers, question.setting.name)
   }
@@ -76,7 +80,7 @@ pub fn plan(previous: Previous, release: Release, local: Document, answers: Answ
 
   prove every name: Name {
     if not questions.any(question => question.setting.name == name) {
-      not lineup.is_in_play(previous, release, local, name) and written.values(name).size == 0
+      not lineup.is_in_play(previous, release, local, name) and read_back.values(name).size == 0
     }
   }
 

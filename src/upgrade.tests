@@ -1,4 +1,3 @@
-import ./renames
 import ./samples { Edit, Item, Place, Value, edited, values_at, values_in, written }
 
 fn planned(was: Str, now: Str, local: Str, renamed: Str = "") -> Plan {
