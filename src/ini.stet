@@ -174,6 +174,49 @@ pub fn Document.settings(self) -> Settings {
   settings
 }
 
+// Returns the comment that is this line or ends it, without the spaces around it. It may be empty.
+fn Line.comment(self) -> [u8] {
+  match @content {
+    :blank(_) => []
+    :comment(text) => text.trim()
+    :header(text, _) => (text.cut(']').1 else []).trim()
+    :entry(entry) => entry.tail.trim()
+  }
+}
+
+// Whether this has every comment of `other`, as many times as that has it.
+pub spec fn Document.has_comments_of(self, other: Document) -> Bool {
+  every text: List<u8> {
+    text.size == 0
+      or other.lines.count(line => line.comment() == text)
+        <= @lines.count(line => line.comment() == text)
+  }
+}
+
+pub fn Document.keeps_comments_of(self, other: Document) -> Bool {
+  claim result == @has_comments_of(other)
+
+  kept = @comment_counts()
+  other.comment_counts().all((text, count) => text.is_empty() or count <= (kept.get(text) else 0))
+}
+
+fn Document.comment_counts(self) -> Map<List<u8>, Int> {
+  claim every text: List<u8> {
+    (result.get(text) else 0) == @lines.count(line => line.comment() == text)
+  }
+
+  var counts = Map<List<u8>, Int>()
+  for at, line in @lines {
+    invariant every text: List<u8> {
+      (counts.get(text) else 0) == @lines[..at].count(earlier => earlier.comment() == text)
+    }
+
+    counts.increment(line.comment())
+  }
+
+  counts
+}
+
 // Spells the name for people, as `[server] port`.
 pub fn Name.label(self) -> List<u8> {
   if @section.is_empty() { @key } else { concat(["[", @section, "] ", @key]) }

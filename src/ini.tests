@@ -45,6 +45,26 @@ test "a line that isn't understood is refused, with its number" {
   expect parse("a = x \\\n  --y=1") fails BadLine { number: 1, problem: :continued }
 }
 
+fn keeps_comments(before: Str, after: Str) -> Bool { parse(after).keeps_comments_of(parse(before)) }
+
+const commented = ["# why", "  # why \r\n", "[s] # why", "a = 1 # why", "a = # why"]
+
+test "a comment is kept wherever it moves" {
+  expect keeps_comments(each(commented), "; more\n{each(commented)}")
+}
+
+test "a comment that's dropped, cut or swallowed by a value is lost" {
+  expect not keeps_comments(
+    each(commented),
+    each("", "[s]\na = 1", "# wh", "; why", "a = \"x # why"),
+  )
+  expect not keeps_comments("# why\na = 1 # why", "# why\na = 1")
+}
+
+test "blank lines, headers and values aren't comments" {
+  expect keeps_comments("\n[s] \na = #fff \nb = x#y\n", "")
+}
+
 table Piece | text: Str {
   word      | "a"
   setting   | "\nb = "

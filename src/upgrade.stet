@@ -63,6 +63,8 @@ pub fn plan(previous: Previous, release: Release, local: Document, answers: Answ
     }
   }
 
+  claim if result is :ready(merged) { ini.parse(merged.bytes).has_comments_of(local) }
+
   settings = lineup.compare(previous, release, local)
   questions = settings.map(setting => Question { setting, answer: answers.about(setting) })
   :merged(values) = merge.merge(questions)
@@ -112,6 +114,7 @@ fn carry_out(questions: [Question], values: [Values], release: Release, local: D
       == (question.keeps_local() and values[at] == question.setting.new_default)
   }
 
+  claim ini.parse(result.bytes).has_comments_of(local)
   claim every name in result.hidden_edits {
     any question in questions { question.setting.name == name }
   }
@@ -156,5 +159,6 @@ fn carry_out(questions: [Question], values: [Values], release: Release, local: D
   // The rules are proved and the rewriting isn't, so no file is used until it has been read back.
   written = ini.parse(bytes) catch _ { panic("the merged file can't be read") }
   if written.settings() != decided { panic("the merged file doesn't have the decided values") }
+  if not written.keeps_comments_of(local) { panic("the merged file has lost a comment") }
   Merged { bytes, changes, hidden_edits }
 }

@@ -155,3 +155,45 @@ test "an edit outlasts any run of versions" (versions: List<List<Item>>, edit_ma
     expect values_in(file, "a") == values_in(start, "a")
   }
 }
+
+// Scraps of syntax, which make odder values and comments than a tidy file has.
+table Scrap  | text: Str {
+  word       | "x"
+  space      | " "
+  hash       | "#"
+  semicolon  | ";"
+  quote      | "\""
+  apostrophe | "'"
+  escape     | "\\x"
+  cr         | "\r"
+  remark     | " # why"
+}
+
+table Opening | text: Str {
+  a           | "a="
+  spaced_a    | "  a = "
+  b           | "b ="
+  s           | "[s] #"
+  t           | "[t];"
+  comment     | "#"
+}
+
+type Scraps = List<Scrap> where it.size <= 4
+type OddFile = List<(Opening, Scraps)> where it.size <= 6
+
+fn odd_text(file: OddFile) -> Text {
+  file
+    .map(((opening, scraps)) => "{opening.text}{scraps.map(scrap => scrap.text).join("")}")
+    .join("\n")
+}
+
+// The read-back panics if a value or a comment is wrong, which would stop a fair upgrade.
+test "an odd file can be upgraded, and passes the read-back" (pairs: [(OddFile, OddFile); 8]) {
+  renamed = each("", "a -> [t] b\n[s] a -> [s] b")
+  for (local, now) in pairs {
+    defaults = ini.parse(odd_text(now))
+    release = Release { defaults, renames: renames.parse(renamed, ini.Settings()) }
+    file = ini.parse(odd_text(local))
+    expect plan(Previous { defaults: file }, release, file, Answers()) is :ready(_)
+  }
+}
