@@ -49,6 +49,8 @@ pub fn is_key(key: [u8]) -> Bool {
 
 // Returns the value in the text that follows an equals sign, without its trailing comment.
 pub fn value_in(after_equals: [u8]) -> [u8] {
+  claim result.is_prefix_of(after_equals.trim_start())
+
   text = after_equals.trim()
 
   // `# why` is a comment on an empty value, but `#fff` and a lone `;` are values.
@@ -79,7 +81,25 @@ pub fn cut_section(text: [u8]) -> ([u8], [u8])? {
   (inside.trim(), try rest)
 }
 
+spec fn Entry.text(self) -> [u8] { @indent + @name.key + @equals + @value + @tail }
+
+spec fn Content.text(self) -> [u8] {
+  match self {
+    :blank(text) | :comment(text) | :header(text, _) => text
+    :entry(entry) => entry.text()
+  }
+}
+
+spec fn text_of(has_byte_order_mark: Bool, lines: [Line]) -> [u8] {
+  last = lines.last() else return if has_byte_order_mark { byte_order_mark } else { [] }
+  text_of(has_byte_order_mark, lines[..lines.size - 1]) + last.content.text() + last.ending
+}
+
+pub spec fn Document.text(self) -> [u8] { text_of(@has_byte_order_mark, @lines) }
+
 fn parse_entry(text: [u8], section: [u8]) -> Entry {
+  claim if succeeds { result.text() == text }
+
   (before, some(after)) = text.cut('=') else fail Problem.not_a_setting
   key = before.trim()
   if not is_key(key) { fail Problem.not_a_setting }
@@ -98,6 +118,8 @@ fn parse_entry(text: [u8], section: [u8]) -> Entry {
 }
 
 fn parse_content(text: [u8], section: [u8]) -> Content {
+  claim if succeeds { result.text() == text }
+
   first = text.trim().first() else return :blank(text)
   if is_comment_mark(first) { return :comment(text) }
   if first != '[' { return :entry(parse_entry(text, section)) }
@@ -108,9 +130,13 @@ fn parse_content(text: [u8], section: [u8]) -> Content {
 }
 
 pub fn parse(bytes: [u8]) -> Document {
+  claim if succeeds { result.text() == bytes }
+
   var rest = bytes.strip_prefix(byte_order_mark) else bytes
   var lines = List<Line>(), section = List<u8>()
   while not rest.is_empty() {
+    invariant text_of(bytes.starts_with(byte_order_mark), lines) + rest == bytes
+
     whole = rest.first_items(rest.find_or_end('\n') + 1)
     text = whole.strip_suffix("\r\n") else whole.strip_suffix("\n") else whole
     content = parse_content(text, section) catch problem {
@@ -126,9 +152,13 @@ pub fn parse(bytes: [u8]) -> Document {
 }
 
 pub fn Document.bytes(self) -> List<u8> {
+  claim result == @text()
+
   var out = List<u8>()
   if @has_byte_order_mark { out.extend(byte_order_mark) }
-  for line in @lines {
+  for at, line in @lines {
+    invariant out == text_of(@has_byte_order_mark, @lines[..at])
+
     match line.content {
       :blank(text) | :comment(text) | :header(text, _) => out.extend(text)
       :entry(entry) =>
