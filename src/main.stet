@@ -1,4 +1,5 @@
 import cli
+import file_details
 import io
 import printf
 import system
@@ -29,6 +30,46 @@ claim before store.Store.advance(_, _, _, _, bytes) {
   last upgrade.plan returned plan and plan is :ready(merged) and merged.bytes == bytes
 }
 
+// That plan was made from the live file and the baseline that the store gave out.
+claim before store.Store.advance(_, baseline, _, seen, _) {
+  last upgrade.plan(previous, _, local, _) returned _
+    and last store.Store.read_live returned live
+    and last store.Store.recover returned some(recovered)
+    and seen == live
+    and baseline == recovered
+    and ini.parse(seen) returns file
+    and ini.parse(baseline.defaults) returns remembered
+    and local == file
+    and previous.defaults == remembered
+    and previous.hidden_edits == baseline.hidden_edits
+}
+
+// What's remembered with the new file is the defaults that were merged into it, as they were read,
+// and the plan's hidden edits.
+claim before store.Store.advance(_, _, next, _, _) {
+  last upgrade.plan(_, release, _, _) returned :ready(merged)
+    and last read_defaults returned shipped
+    and release.defaults == shipped
+    and next.defaults == shipped.text()
+    and next.hidden_edits == merged.hidden_edits
+}
+
+claim before store.track(_, defaults) {
+  last read_defaults returned shipped and defaults == shipped.text()
+}
+
+// Nothing else changes a file.
+claim never uses files except [
+  files.read,
+  file_details.with_parent,
+  store.track,
+  store.Store.new,
+  store.Store.recover,
+  store.Store.advance,
+  store.Store.save_conflicts,
+  store.Store.remove_conflicts,
+]
+
 claim never uses io.Folder.swap except [store.Store.advance]
 claim never uses io.Folder.rename except [store.Store.advance]
 
@@ -41,6 +82,10 @@ fn parse(name: Str, bytes: [u8]) -> ini.Document {
 }
 
 fn read_defaults(defaults: cli.File, file: cli.File) -> ini.Document {
+  claim if succeeds {
+    any io.read(path, _) returned contents { path == defaults.path() and result.text() == contents }
+  }
+
   // Every edit would pass for a default, and the next upgrade would replace it.
   if io.is_same_file(defaults.path(), file.path()) { fail Refusal.own_defaults(file.text()) }
 

@@ -94,8 +94,38 @@ pub fn Store.save_conflicts(self, list: [u8]) {
 
 pub fn Store.remove_conflicts(self) { @state.remove(conflicts_name) }
 
+spec fn Store.is_ready_for_step(self, from: Str, to: Str, record: Record) -> Bool {
+  record.pending is some(pending)
+    and to == @live_name
+    and (any io.Folder.stage(_, _, draft, at, _, _, _) returned _ {
+      at == from and draft == pending.merged
+    })
+    and last Store.save(_, saved) returned _
+    and saved == record
+    and last Store.read_live returned live
+    and live == pending.seen
+}
+
 // Replaces the live file, which has to be as it was `seen`, and moves on to the next baseline.
 pub fn Store.advance(self, baseline: Baseline, next: Baseline, seen: [u8], merged: [u8]) {
+  // The step is taken only once the draft and both baselines have been saved, and only if the live
+  // file was still as it had been seen.
+  claim before io.Folder.swap(_, from, to, _) {
+    @is_ready_for_step(from, to, Record { baseline, pending: Pending { seen, merged, next } })
+  }
+
+  claim before io.Folder.rename(_, from, to, _) {
+    @is_ready_for_step(from, to, Record {
+      baseline,
+      pending: Pending { seen, merged, next, is_by_rename: true },
+    })
+  }
+
+  // If the file has nothing to change, the baseline still moves on.
+  claim if succeeds and merged == seen {
+    last Store.save(_, record) returned _ and record == Record { baseline: next }
+  }
+
   if merged == seen { return @save(Record { baseline: next }) }
 
   @folder.stage(@live_name, merged, at: @draft_name())
@@ -128,6 +158,21 @@ fn Store.check_unchanged(self, seen: [u8]) {
 // Finishes or drops any pending upgrade, and returns the baseline that goes with the live file.
 // It never changes the live file.
 fn Store.recover(self) -> Baseline? {
+  claim if succeeds and result is some(current) {
+    last Store.load returned some(loaded) and match loaded.pending {
+      none => current == loaded.baseline and Store.save never called
+      some(upgrade) => last Store.has_landed returned is_live
+        and current == (if is_live { upgrade.next } else { loaded.baseline })
+        and last Store.save(_, saved) returned _
+        and saved == Record { baseline: current }
+    }
+  }
+
+  // The draft is the evidence, so it stays until the verdict has been saved.
+  claim before io.Folder.remove(_, _, _) {
+    last Store.load returned some(loaded) and (loaded.pending is none or Store.save returned _)
+  }
+
   // A killed run may have left steps that a power cut could still undo, and we build on them.
   @folder.sync()
   @state.sync()
