@@ -120,3 +120,145 @@ test "whatever fails, a conflict leaves the file and its defaults alone" with sc
     expect live() == at_v1 and remembered() == v1
   })
 }
+
+test "whatever fails, an edit that the new defaults hide is remembered with them" with scenarios {
+  with_tracked_file(true, () => {
+    write_file("caught_up", at_v1)
+    _ = simulate(() => run_command("upgrade etc/app caught_up"))
+    expect live() == at_v1 and [v1, at_v1].has(remembered())
+
+    // A repeated init mustn't forget it either.
+    write_file("current", remembered())
+    expect run_command("init etc/app current").exit_code == 0
+    write_file("later", "port = 82\nworkers = 2\ndebug = yes\n")
+    expect run_command("upgrade etc/app later").stdout == "conflict in port\n"
+    answer("keep", "port")
+    expect run_command("upgrade etc/app later").exit_code == 0
+    expect live() == at_v1
+  })
+}
+
+// The upgrade from `busy_old` to `busy_new` has a bit of everything:
+// - `port` is a remembered edit, which is given up with `take`.
+// - `workers` is renamed into another section, and kept with `keep`.
+// - `debug` is a remembered deletion, which is renamed.
+// - `log` is an edit that the defaults catch up with, so it has to be remembered from now on.
+const busy_first = "port = 80\nworkers = 2\ndebug = no\nlog = a\n"
+const busy_old = "port = 81\nworkers = 2\nlog = a\n"
+const busy_new = "port = 82\nlog = b\n[pool]\nthreads = 4\n"
+const busy_later = "port = 83\nlog = c\nverbose = yes\n[pool]\nthreads = 4\n"
+const at_busy_old = "port = 81 # proxy\n# small box\nworkers = 1\nlog = b\n"
+const at_busy_new = "port = 82 # proxy\nlog = b\n\n[pool]\n# small box\nthreads = 1\n"
+const at_busy_later = "port = 83 # proxy\nlog = b\n\n[pool]\n# small box\nthreads = 1\n"
+const busy_upgrade = "upgrade etc/app new --renames moved"
+const later_upgrade = "upgrade etc/app later --renames moved"
+
+fn answer(word: Str, name: Str) {
+  path = "etc/.app.upconf/conflicts"
+  list = read_file(path) else panic("there's no list of conflicts")
+  expect list.contains("\n? {name}\n")
+  write_file(path, list.replace("\n? {name}\n", "\n{word} {name}\n"))
+}
+
+// Sets that upgrade up, as far as its two conflicts.
+fn with_busy_file(can_swap: Bool, scene: fn()) {
+  with_files(() => {
+    main_host().edit_disk(disk => disk.supports_swaps = can_swap)
+    write_file("etc/app", at_busy_old)
+    write_file("first", busy_first)
+    write_file("old", busy_old)
+    write_file("new", busy_new)
+    write_file("later", busy_later)
+    write_file("moved", "workers -> [pool] threads\ndebug -> verbose\n")
+    expect run_command("init etc/app first").exit_code == 0
+    expect run_command("upgrade etc/app old").exit_code == 0
+    expect run_command(busy_upgrade).stdout == "conflict in port\nconflict in [pool] threads\n"
+    scene()
+  })
+}
+
+fn with_answered_file(can_swap: Bool, scene: fn()) {
+  with_busy_file(can_swap, () => {
+    answer("take", "port")
+    answer("keep", "[pool] threads")
+    scene()
+  })
+}
+
+// Only a later upgrade shows which edits are remembered: `log` and `verbose`, and no longer `port`.
+fn expect_new_edits_are_remembered() {
+  expect run_command(later_upgrade).stdout == "conflict in log\n"
+  answer("keep", "log")
+  expect run_command(later_upgrade).exit_code == 0
+  expect live() == at_busy_later
+}
+
+test "whatever fails, running an answered upgrade again finishes it" with scenarios {
+  with_answered_file(each(true, false), () => {
+    check_all_or_nothing(busy_upgrade, reads: ["defaults etc/app"])
+    expect (live(), remembered()) == (at_busy_new, busy_new)
+    expect_new_edits_are_remembered()
+  })
+}
+
+test "whatever fails, the remembered edits advance with the file" with scenarios {
+  with_answered_file(each(true, false), () => {
+    result = simulate(() => run_command(busy_upgrade))
+    if result.exit_code == 0 or live() != at_busy_old {
+      expect (live(), remembered()) == (at_busy_new, busy_new)
+      expect_new_edits_are_remembered()
+    } else {
+      // The answer about `threads` still fits, but `take` was for another default of `port`.
+      expect remembered() == busy_old
+      expect run_command(later_upgrade).stdout == "conflict in port\nconflict in log\n"
+      answer("take", "port")
+      answer("keep", "log")
+      expect run_command(later_upgrade).exit_code == 0
+      expect live() == at_busy_later
+    }
+  })
+}
+
+test "an answer that a crash left behind doesn't give up a later edit" with scenarios {
+  with_answered_file(each(true, false), () => {
+    _ = simulate(() => run_command(busy_upgrade))
+    had_landed = live() == at_busy_new
+    edited = live().replace(if had_landed { "82" } else { "81" }, "99")
+    write_file("etc/app", edited)
+    result = run_command(busy_upgrade)
+    expect (result.exit_code, result.stdout)
+      == if had_landed { (0, "") } else { (1, "conflict in port\n") }
+    expect live() == edited
+  })
+}
+
+test "whatever fails, a half-answered upgrade keeps the file and the answer" with scenarios {
+  with_busy_file(true, () => {
+    answer("take", "port")
+
+    // This changes the other conflict, so the list has to be written again.
+    edited = at_busy_old.replace("workers = 1", "workers = 3")
+    write_file("etc/app", edited)
+    expect simulate(() => run_command(busy_upgrade)).exit_code != 0
+    expect (live(), remembered()) == (edited, busy_old)
+    expect run_command(busy_upgrade).stdout == "conflict in [pool] threads\n"
+  })
+}
+
+test "an edit in the last instant is set aside, even if a crash follows the swap" with scenarios {
+  with_tracked_file(true, () => {
+    _ = simulate(() => run_command("upgrade etc/app v2"))
+    record = scenarios.read_file_bytes("etc/.app.upconf/record") else panic("there's no record")
+    is_pending = bytes.try_decode<Record>(record)?.pending is not none
+    if live() != at_v2 or not is_pending { return }
+
+    // Nothing has looked at the displaced file yet, so this is as if it was edited before the swap.
+    late = at_v1.replace("81", "82")
+    write_file("etc/.app.upconf-draft", late)
+    result = run_command("defaults etc/app")
+    expect read_file("etc/.app.upconf-late-edit") == late
+    expect result.exit_code == 2 and result.stderr.contains("etc/.app.upconf-late-edit")
+    scenarios.remove_file("etc/.app.upconf-late-edit")
+    expect (live(), remembered()) == (at_v2, v2)
+  })
+}
