@@ -156,9 +156,7 @@ pub fn Document.bytes(self) -> List<u8> {
 
   var out = List<u8>()
   if @has_byte_order_mark { out.extend(byte_order_mark) }
-  for at, line in @lines {
-    invariant out == text_of(@has_byte_order_mark, @lines[..at])
-
+  for line in @lines {
     match line.content {
       :blank(text) | :comment(text) | :header(text, _) => out.extend(text)
       :entry(entry) =>
@@ -236,13 +234,7 @@ fn Document.comment_counts(self) -> Map<List<u8>, Int> {
   }
 
   var counts = Map<List<u8>, Int>()
-  for at, line in @lines {
-    invariant every text: List<u8> {
-      (counts.get(text) else 0) == @lines[..at].count(earlier => earlier.comment() == text)
-    }
-
-    counts.increment(line.comment())
-  }
+  for line in @lines { counts.increment(line.comment()) }
 
   counts
 }

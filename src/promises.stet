@@ -46,8 +46,8 @@ pub proof fn my_deletion_stands(
       or is_answered(settings, answers, new_name, :use_default)
   }
 
+  // If another line gets the name, that's a fold and needs an answer. If not, nothing is added.
   final_name = release.renames.follow(name)
-  renames.new_names_are_final(release.renames, name)
   lineup.lone_name_keeps_its_values(local.lines, release.renames, final_name)
   prove lineup.is_mine(previous, release.renames, local, final_name)
   if plan(previous, release, local, answers) returns :ready(_) {
@@ -70,8 +70,6 @@ pub proof fn my_deletion_stands(
           and merge.needs_answer(setting)
           and answers.about(setting) is not none
       }
-    } else {
-      prove lineup.renamed_values(local, release.renames, final_name) == local.values(final_name)
     }
   }
 }

@@ -5,7 +5,6 @@ import ./conflicts { Answers }
 import ./ini { Document, Name, Values }
 import ./lineup { Previous, Release }
 import ./merge { Answer, Question, Setting }
-import ./renames
 import ./rewrite
 
 pub type Action = added | updated | removed | kept | left_deleted | renamed(from: Name)
@@ -37,12 +36,12 @@ spec fn stays_mine(
 
 pub fn plan(previous: Previous, release: Release, local: Document, answers: Answers) -> Plan {
   claim (result is :ready(_)) == (last merge.merge returned :merged(_))
+  claim lineup.compare(previous, release, local) returns _
   claim (result is :blocked(_)) == any setting in lineup.compare(previous, release, local) {
     merge.needs_answer(setting) and answers.about(setting) is none
   }
 
   // In the new file, what stays mine has my values, and everything else has the new defaults.
-  claim lineup.compare(previous, release, local) returns _
   claim if result is :ready(merged) {
     ini.parse(merged.bytes) returns written and every name: Name {
       written.values(name)

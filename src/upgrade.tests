@@ -1,3 +1,4 @@
+import ./renames
 import ./samples { Edit, Item, Place, Value, edited, values_at, values_in, written }
 
 fn planned(was: Str, now: Str, local: Str, renamed: Str = "") -> Plan {
@@ -192,6 +193,8 @@ test "an odd file can be upgraded, and passes the read-back" (pairs: [(OddFile, 
   renamed = each("", "a -> [t] b\n[s] a -> [s] b")
   for (local, now) in pairs {
     defaults = ini.parse(odd_text(now))
+
+    // The old names may be in these defaults, which would get the list refused.
     release = Release { defaults, renames: renames.parse(renamed, ini.Settings()) }
     file = ini.parse(odd_text(local))
     expect plan(Previous { defaults: file }, release, file, Answers()) is :ready(_)
