@@ -8,6 +8,9 @@
 - **Is a changed value still the administrator's once the default has caught up with it?** Here it
   is, so the next change of that default is a conflict, until they answer `take`. In the same way a
   deleted setting stays deleted if the package drops it and later brings it back.
+- **The file has only an old name, and the remembered defaults have the new one. Is that one setting?**
+  Here it's an added setting that's folded into a deleted one, so it's a conflict. Otherwise a rename
+  could bring a deleted setting back. Restoring an older copy of the file can cause it too.
 
 ## Rules that must always hold
 1. A value that I changed or added is never replaced or dropped unless I say so.
@@ -38,6 +41,7 @@
   `.FILE.upconf`.
 - Restoring an older copy of the file doesn't restore its defaults, so its differences count as edits.
 - If a crash's draft is removed by hand and the file is edited too, the upgrade is taken as finished.
+  On a disk that can't swap files, removing the draft can be enough. The old values then count as edits.
 - An upgrade is refused while a program has the file open for writing, where Linux can tell.
 - Runs on the same file wait for each other. Other hard links to the file keep its old contents.
 - A state folder is refused unless it belongs to root, the user or the file's owner.
