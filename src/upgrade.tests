@@ -78,6 +78,15 @@ test "moving settings around isn't an edit, even if they are then folded togethe
   expect outcome("a = 1\nb = 2\n", "b = 5\n", "b = 2\na = 1\n", "a -> b") == "b = 5\n"
 }
 
+test "an edit inside quotes that begin in the middle of a word is an edit" {
+  expect outcome("run = db -p'a #1'\n", "run = db\n", "run = db -p'a #2'\n", "") == "conflict"
+}
+
+test "a comment after a lone quote mark isn't an edit" {
+  expect outcome("rack = 19\"\n", "rack = 23\"\n", "rack = 19\" # measured\n", "")
+    == "rack = 23\" # measured\n"
+}
+
 // The spec, in its own words. None is a conflict.
 fn model(was: List<Text>, now: List<Text>, local: List<Text>) -> List<Text>? {
   if local == was { return now }        // Untouched settings take the new default.
