@@ -31,6 +31,31 @@ test "a comment mark can be part of a value" {
   expect listed("a = {value}") == ["a={value}"]
 }
 
+// What a value is made of. Each quote is closed, and may begin or end in the middle of a word.
+table Word       | text: Str {
+  plain          | "x"
+  marked         | "x#y;z"
+  double         | `"a # b"`
+  single         | "'a ; b'"
+  after_sign     | `x="a \" # b"`
+  after_letter   | "-p'a #1'"
+  after_digit    | "-1'a #b'"
+  double_in_word | `-m"a ; b"c`
+  spaced_mark    | "-F' ; '"
+  lone_mark      | "-F';'"
+  in_call        | "f(r'a # b', r'c')"
+}
+
+const unquoted_endings = ["x", "it's", "90's", "café's", "dogs'", `19"`, `5'10"`]
+const remarks = ["", " # why", "\t;why", " # don't", " # see 'man x'"]
+
+test "a line is read as the value and the comment that it was made from" (words: List<Word>) {
+  value = (words.map(word => word.text) + [each(unquoted_endings)]).join(" ")
+  remark = each(remarks)
+  :entry(entry) = parse("a = {value}{remark}").lines[0].content else panic("not a setting")
+  expect (entry.value.utf8_lossy(), entry.tail.utf8_lossy()) == (value, remark)
+}
+
 test "a line that isn't understood is refused, with its number" {
   expect parse("a = 1\n{each("Port 22", "= 1", "\u{feff}b = 1")}") fails BadLine {
     number: 2,
