@@ -26,6 +26,9 @@
   order of different settings don't. A setting that's commented out is deleted.
 - A name that's repeated in a section is one setting, with a list of values in which order matters.
 - In `color = #fff` and `separator = ;` the mark is a value. In `name = # why` the value is empty.
+- After a letter or a digit, a quote mark opens a quote only if the next one closes it, which a `'`
+  does at the end of a word. So `-p'a #1'` is a value, and `it's # why` and `19" # why` have comments.
+  Anywhere else a quote that's never closed takes the rest of the line, as `"C:\dir\" # why` does.
 - A value that ends in a backslash is refused, since it may go on to the next line.
 - A new setting goes at the end of its section, with the comments above it in the defaults. A missing
   section is added at the end of the file, even if the administrator had removed it.

@@ -47,6 +47,20 @@ pub fn is_key(key: [u8]) -> Bool {
     or key.has('='))
 }
 
+// A byte above 127 is part of a letter such as é.
+fn is_word_byte(byte: u8) -> Bool { byte.is_letter() or byte.is_digit() or byte > 127 }
+
+// Inside a word, a quote mark may be an apostrophe or mean inches, as in `it's` and `19"`. So it
+// opens a quote only if the next one closes it, as in `-p'a #1'`. The one in `don't` closes
+// nothing.
+fn opens_quote(text: [u8], at: Int) -> Bool {
+  if at == 0 or not is_word_byte(text[at - 1]) { return true }
+  mark = text[at]
+  (_, some(after_next)) = text[at + 1..].cut(mark) else return false
+  following = after_next.first() else return true
+  mark == '"' or following.is_space() or following is ',' | ')' | ']' | '}'
+}
+
 // Returns the value in the text that follows an equals sign, without its trailing comment.
 pub fn value_in(after_equals: [u8]) -> [u8] {
   claim result.is_prefix_of(after_equals.trim_start())
@@ -64,8 +78,7 @@ pub fn value_in(after_equals: [u8]) -> [u8] {
       is_escaped = byte == '\\'
       if byte == opening { quote = none }
     } else if byte is '"' | '\'' {
-      is_apostrophe = byte == '\'' and at > 0 and text[at - 1].is_letter()
-      if not is_apostrophe { quote = byte }
+      if opens_quote(text, at) { quote = byte }
     } else if is_comment_mark(byte) and at > 0 and text[at - 1].is_space() {
       return text[..at].trim_end()
     }
