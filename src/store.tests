@@ -1,6 +1,8 @@
 // These tests interrupt the real main, and edit the file behind its back.
 import sim
-import server/scenarios { check_all_or_nothing, main_host, read_file, run_command, write_file }
+import server/scenarios {
+  CommandResult, check_all_or_nothing, main_host, read_file, run_command, write_file,
+}
 import ./main as program
 
 const v1 = "port = 80\nworkers = 2\ndebug = no\n"
@@ -110,6 +112,36 @@ test "an edit during an upgrade is never lost in silence" with scenarios {
 
     expect run_command("upgrade etc/app v3").exit_code == 0
     expect live() == at_v3.replace("81", "82")
+  })
+}
+
+// Runs the command while an editor has emptied the file, and has written only its first line again.
+fn run_during_save(command: Str) -> CommandResult {
+  whole = live()
+  editor = io.open_to_write("etc/app")
+  editor.resize(whole.bytes.find_or_end('\n') + 1)
+  result = run_command(command)
+  editor.write_at(0, whole)
+  result
+}
+
+test "a file that's half saved isn't taken to have lost its settings" with scenarios {
+  with_tracked_file(true, () => {
+    write_file("more_workers", v1.replace("2", "4"))
+    expect run_during_save("upgrade etc/app more_workers").exit_code == 2
+    expect remembered() == v1
+    expect run_command("upgrade etc/app more_workers").exit_code == 0
+    expect live() == at_v1.replace("2", "4")
+  })
+}
+
+test "a file that's half saved doesn't cost me my answers" with scenarios {
+  with_answered_file(true, () => {
+    write_file("etc/app", "log = b\n" + live().replace("log = b\n", ""))
+    write_file("other", busy_new.replace("log = b", "log = c"))
+    list = read_file("etc/.app.upconf/conflicts")
+    expect run_during_save("upgrade etc/app other --renames moved").exit_code == 2
+    expect read_file("etc/.app.upconf/conflicts") == list
   })
 }
 
