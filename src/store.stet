@@ -81,7 +81,16 @@ pub fn with_store<T: Owned, E>(file: Path, work: fn(Store, Baseline) -> T fails 
   })
 }
 
-pub fn Store.read_live(self) -> List<u8> { @folder.read(@live_name) }
+pub fn Store.read_live(self) -> List<u8> {
+  // A file that's being written may be half saved, and the rest would pass for deleted.
+  claim if succeeds {
+    last io.Folder.is_open_for_writing(_, name) returned is_open
+      and name == @live_name
+      and is_open != true
+  }
+
+  @folder.read(@live_name)
+}
 
 pub fn Store.conflicts_path(self) -> Text { @state.name_of(conflicts_name) }
 
@@ -121,9 +130,14 @@ pub fn Store.advance(self, baseline: Baseline, next: Baseline, seen: [u8], merge
     })
   }
 
-  // If the file has nothing to change, the baseline still moves on.
+  // If the file has nothing to change, the baseline still moves on, but only if the live file was
+  // still as it had been seen.
   claim if succeeds and merged == seen {
     last Store.save(_, record) returned _ and record == Record { baseline: next }
+  }
+
+  claim before Store.save(_, _) {
+    merged != seen or (last Store.read_live returned live and live == seen)
   }
 
   if merged == seen { return @save(Record { baseline: next }) }
