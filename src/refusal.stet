@@ -8,6 +8,7 @@ pub type Refusal =
   | already_tracked(file: Text)
   | foreign_folder(folder: Text)
   | damaged(file: Text)
+  | being_written(file: Text)
   | edited_meanwhile(file: Text)
   | late_edit(file: Text)
 
@@ -20,6 +21,8 @@ pub Refusal is Shown {
       :already_tracked(file) => "{file} already has other defaults; use `upconf upgrade`"
       :foreign_folder(folder) => "{folder} belongs to another user, so it can't be trusted"
       :damaged(file) => "{file} is damaged"
+      :being_written(file) =>
+        "a program has {file} open for writing; try again once it has finished"
       :edited_meanwhile(file) =>
         "{file} was edited during the upgrade, so it was left alone; try again"
       :late_edit(file) => "an edit was saved just as the upgraded file went live, and isn't in it; "

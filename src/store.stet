@@ -89,6 +89,10 @@ pub fn Store.read_live(self) -> List<u8> {
       and is_open != true
   }
 
+  if @folder.is_open_for_writing(@live_name) == true {
+    fail Refusal.being_written(@folder.name_of(@live_name))
+  }
+
   @folder.read(@live_name)
 }
 
@@ -140,7 +144,10 @@ pub fn Store.advance(self, baseline: Baseline, next: Baseline, seen: [u8], merge
     merged != seen or (last Store.read_live returned live and live == seen)
   }
 
-  if merged == seen { return @save(Record { baseline: next }) }
+  if merged == seen {
+    @check_unchanged(seen)
+    return @save(Record { baseline: next })
+  }
 
   @folder.stage(@live_name, merged, at: @draft_name())
   @folder.sync()
