@@ -294,3 +294,23 @@ test "an edit in the last instant is set aside, even if a crash follows the swap
     expect (live(), remembered()) == (at_v2, v2)
   })
 }
+
+const state_folder: Path = "etc/.app.upconf"
+
+fn is_state_private() -> Bool {
+  found = file_details.metadata(state_folder, follow: false) else panic("there's no state folder")
+  found.mode & 0o077 == 0
+}
+
+test "a conflict doesn't show my password through a state folder that was opened up"
+    with scenarios {
+  with_tracked_file(true, () => {
+    file_details.chmod(state_folder, 0o755)  // As a checkout or `chmod -R a+rX` leaves it.
+    file_details.chmod("etc/app", 0o600)
+    write_file("etc/app", "password = secret\n")
+    write_file("clash", "password = none\n")
+    expect run_command("upgrade etc/app clash").exit_code == 1
+    expect scenarios.holds(read_file("{state_folder}/conflicts"), "secret")
+    expect is_state_private()
+  })
+}
