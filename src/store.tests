@@ -314,3 +314,15 @@ test "a conflict doesn't show my password through a state folder that was opened
     expect is_state_private()
   })
 }
+
+test "whatever fails, my values are only ever saved in a private folder" with scenarios {
+  with_tracked_file(true, () => {
+    file_details.chmod(state_folder, each(0o750, 0o701, 0o777))
+    write_file("etc/app", at_v1.replace("81", "secret"))
+    write_file("next", each(v2, "port = 8080\n"))
+    _ = simulate(() => run_command("upgrade etc/app next"))
+    for name in io.list_names(state_folder) {
+      if io.read("{state_folder}/{name}").contains("secret") { expect is_state_private() }
+    }
+  })
+}
