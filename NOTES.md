@@ -47,4 +47,5 @@
   On a disk that can't swap files, removing the draft can be enough. The old values then count as edits.
 - An upgrade is refused while a program has the file open for writing, where Linux can tell.
 - Runs on the same file wait for each other. Other hard links to the file keep its old contents.
-- A state folder is refused unless it belongs to root, the user or the file's owner.
+- A state folder is refused unless it belongs to root, the user or the file's owner. If it's open to
+  others, any run makes it private again, so a group can't share one.

@@ -51,11 +51,15 @@ fn Store.new(folder: io.Folder, live_name: Str) -> Store {
 
   // In a shared folder, a stranger could have made this one, to steer the merge or to read the
   // file.
-  owner = file_details.metadata_of(state).user
+  metadata = file_details.metadata_of(state)
+  owner = metadata.user
   is_trusted = owner == 0
     or owner == Process.user()
     or owner == file_details.metadata_in(folder, live_name)?.user
   if not is_trusted { fail Refusal.foreign_folder(state.name) }
+
+  // It will hold values, which may be secrets, and a checkout or a `chmod -R` can open it up.
+  if metadata.mode & 0o077 != 0 { file_details.set_metadata(state, mode: 0o700) }
 
   lock = state.lock()
   Store { folder, state, live_name, lock }

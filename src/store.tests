@@ -326,3 +326,12 @@ test "whatever fails, my values are only ever saved in a private folder" with sc
     }
   })
 }
+
+test "a disk that has no permissions can still be used" with scenarios {
+  with_files(() => {
+    main_host().edit_disk(disk => disk.fixed_mode = 0o755)
+    expect run_command("init etc/app v1").exit_code == 0
+    expect run_command("upgrade etc/app v2").exit_code == 0
+    expect live() == at_v2
+  })
+}
