@@ -77,13 +77,25 @@ test "an edit that puts the old values back after a crash is still an edit" with
   })
 }
 
-test "removing the draft that a crash left doesn't confuse the next upgrade" with scenarios {
-  with_tracked_file(true, () => {
+test "removing or changing a crash's draft doesn't confuse the next upgrade" with scenarios {
+  with_tracked_file(each(true, false), () => {
+    replacement: Str? = each(none, "# junk\n", at_v1, at_v2)
     _ = simulate(() => run_command("upgrade etc/app v2"))
+    had_landed = live() == at_v2
     if read_file("etc/.app.upconf-draft") is not none {
-      scenarios.remove_file("etc/.app.upconf-draft")
+      match replacement {
+        none => scenarios.remove_file("etc/.app.upconf-draft")
+        some(text) => write_file("etc/.app.upconf-draft", text)
+      }
     }
 
+    // After the swap the draft is the displaced file, so a change to it is a late edit.
+    if run_command("defaults etc/app").exit_code != 0 {
+      expect had_landed and read_file("etc/.app.upconf-late-edit") == replacement
+      scenarios.remove_file("etc/.app.upconf-late-edit")
+    }
+
+    expect remembered() == if had_landed { v2 } else { v1 }
     expect run_command("upgrade etc/app v3").exit_code == 0
     expect live() == at_v3
   })
