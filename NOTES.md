@@ -43,8 +43,9 @@
 - `init` can be repeated with the same defaults, but never replaces them. To start over, remove
   `.FILE.upconf`.
 - Restoring an older copy of the file doesn't restore its defaults, so its differences count as edits.
-- If a crash's draft is removed by hand and the file is edited too, the upgrade is taken as finished.
-  On a disk that can't swap files, removing the draft can be enough. The old values then count as edits.
+- If a crash's draft is removed or changed by hand and the file is edited too, the upgrade is taken as
+  finished. If it wasn't, the old values then count as edits. A change to a draft that never went live
+  is dropped with it, if the file wasn't touched.
 - An upgrade is refused while a program has the file open for writing, where Linux can tell.
 - Runs on the same file wait for each other. Other hard links to the file keep its old contents.
 - A state folder is refused unless it belongs to root, the user or the file's owner. If it's open to

@@ -5,11 +5,12 @@
 // 2. The record is saved with the upgrade as pending.
 // 3. The draft and the live file swap places. This is the step.
 // 4. The record is saved with the new baseline alone, and the displaced file is removed.
-// After a crash, what the draft holds tells whether step 3 happened. The live file couldn't tell
-// us, because someone may have edited it since.
+// After a crash, the live file tells whether step 3 happened, unless someone has edited it since.
+// Then what the draft holds tells us.
 import bytes { Bytes }
 import file_details
 import io
+import system
 import unix { Process }
 import ./ini
 import ./refusal { Refusal }
@@ -20,8 +21,17 @@ pub data Baseline {
   hidden_edits: List<ini.Name> = [],  // the edits that the defaults have come to match
 }
 
+// Tells a file that nobody has touched from one that was put back with the same contents.
+data Stamp { inode: Int, changed: system.FileTime }
+
 // `seen` is the live file that `merged` was made from. They always differ.
-data Pending { seen: List<u8>, merged: List<u8>, next: Baseline, is_by_rename: Bool = false }
+data Pending {
+  seen: List<u8>,
+  merged: List<u8>,
+  next: Baseline,
+  is_by_rename: Bool = false,
+  stamp: Stamp? = none,  // the live file's, before the step
+}
 
 data Record { baseline: Baseline, pending: Pending? = none }
 
@@ -100,6 +110,11 @@ pub fn Store.read_live(self) -> List<u8> {
   @folder.read(@live_name)
 }
 
+fn Store.live_stamp(self) -> Stamp? {
+  metadata = try file_details.metadata_in(@folder, @live_name)
+  Stamp { inode: metadata.inode, changed: metadata.changed }
+}
+
 pub fn Store.conflicts_path(self) -> Text { @state.name_of(conflicts_name) }
 
 pub fn Store.read_conflicts(self) -> List<u8> { read_if_present(@state, conflicts_name) else [] }
@@ -128,13 +143,16 @@ pub fn Store.advance(self, baseline: Baseline, next: Baseline, seen: [u8], merge
   // The step is taken only once the draft and both baselines have been saved, and only if the live
   // file was still as it had been seen.
   claim before io.Folder.swap(_, from, to, _) {
-    @is_ready_for_step(from, to, Record { baseline, pending: Pending { seen, merged, next } })
+    last Store.live_stamp returned stamp and @is_ready_for_step(from, to, Record {
+      baseline,
+      pending: Pending { seen, merged, next, stamp },
+    })
   }
 
   claim before io.Folder.rename(_, from, to, _) {
-    @is_ready_for_step(from, to, Record {
+    last Store.live_stamp returned stamp and @is_ready_for_step(from, to, Record {
       baseline,
-      pending: Pending { seen, merged, next, is_by_rename: true },
+      pending: Pending { seen, merged, next, is_by_rename: true, stamp },
     })
   }
 
@@ -153,9 +171,9 @@ pub fn Store.advance(self, baseline: Baseline, next: Baseline, seen: [u8], merge
     return @save(Record { baseline: next })
   }
 
+  pending = Pending { seen, merged, next, stamp: @live_stamp() }
   @folder.stage(@live_name, merged, at: @draft_name())
   @folder.sync()
-  pending = Pending { seen, merged, next }
   @save(Record { baseline, pending })
   @put_draft_in_place(baseline, pending) catch failure {
     _ = @recover()
@@ -219,6 +237,9 @@ fn Store.recover(self) -> Baseline? {
 // Whether the draft went live. If the file that it displaced has an edit that the merge didn't see,
 // or may still get one, this sets that file aside.
 fn Store.has_landed(self, pending: Pending) -> Bool {
+  live = read_if_present(@folder, @live_name)
+  if live == pending.seen and @live_stamp() == pending.stamp { return false }
+
   is_being_written = @folder.is_open_for_writing(@draft_name()) == true
   draft = read_if_present(@folder, @draft_name()) else {
     // A swap leaves a file there, so someone has tidied it away, and the live file is our only
@@ -226,7 +247,7 @@ fn Store.has_landed(self, pending: Pending) -> Bool {
     return pending.is_by_rename or @read_live() != pending.seen
   }
 
-  if draft == pending.merged { return false }
+  if draft == pending.merged { return live == pending.merged }
   if draft != pending.seen or is_being_written {
     @folder.rename_new(@draft_name(), @late_edit_name())
   }

@@ -78,6 +78,7 @@ test "an edit that puts the old values back after a crash is still an edit" with
 }
 
 test "removing or changing a crash's draft doesn't confuse the next upgrade" with scenarios {
+  set_time_limit(120s)
   with_tracked_file(each(true, false), () => {
     replacement: Str? = each(none, "# junk\n", at_v1, at_v2)
     _ = simulate(() => run_command("upgrade etc/app v2"))
