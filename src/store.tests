@@ -293,9 +293,7 @@ test "whatever fails, a half-answered upgrade keeps the file and the answer" wit
 test "an edit in the last instant is set aside, even if a crash follows the swap" with scenarios {
   with_tracked_file(true, () => {
     _ = simulate(() => run_command("upgrade etc/app v2"))
-    record = scenarios.read_file_bytes("etc/.app.upconf/record") else panic("there's no record")
-    is_pending = bytes.try_decode<Record>(record)?.pending is not none
-    if live() != at_v2 or not is_pending { return }
+    if live() != at_v2 or not is_pending() { return }
 
     // Nothing has looked at the displaced file yet, so this is as if it was edited before the swap.
     late = at_v1.replace("81", "82")
@@ -346,5 +344,31 @@ test "a disk that has no permissions can still be used" with scenarios {
     expect run_command("init etc/app v1").exit_code == 0
     expect run_command("upgrade etc/app v2").exit_code == 0
     expect live() == at_v2
+  })
+}
+
+fn is_pending() -> Bool {
+  record = scenarios.read_file_bytes("etc/.app.upconf/record") else panic("there's no record")
+  bytes.try_decode<Record>(record)?.pending is not none
+}
+
+test "a file that I make private while its draft is written stays private" with scenarios {
+  with_tracked_file(each(true, false), () => {
+    operation = each(1..=150)
+    (_, is_in_time) = sim.pause_at_file_operation(
+      operation,
+      1m,
+      () => run_command("upgrade etc/app v2"),
+      _ => {
+        file_details.chmod("etc/app", 0o600)
+        not is_pending()
+      },
+    )
+
+    if operation == 150 { expect is_in_time is none }  // So no operation was left out.
+    if is_in_time != true { return }
+
+    expect run_command("upgrade etc/app v2").exit_code == 0
+    expect (live(), file_details.metadata("etc/app", follow: false)?.mode) == (at_v2, 0o600)
   })
 }
