@@ -136,6 +136,8 @@ spec fn Store.is_ready_for_step(self, from: Str, to: Str, record: Record) -> Boo
     and saved == record
     and last Store.read_live returned live
     and live == pending.seen
+    and (after io.Folder.stage returned _ { Store.live_stamp called })
+    and every Store.live_stamp returned stamp { stamp == pending.stamp }
 }
 
 // Replaces the live file, which has to be as it was `seen`, and moves on to the next baseline.
@@ -155,6 +157,9 @@ pub fn Store.advance(self, baseline: Baseline, next: Baseline, seen: [u8], merge
       pending: Pending { seen, merged, next, is_by_rename: true, stamp },
     })
   }
+
+  // The draft copies the live file's permissions, so the stamp that vouches for them comes first.
+  claim before io.Folder.stage { Store.live_stamp returned _ }
 
   // If the file has nothing to change, the baseline still moves on, but only if the live file was
   // still as it had been seen.
