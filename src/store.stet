@@ -21,10 +21,10 @@ pub data Baseline {
   hidden_edits: List<ini.Name> = [],  // the edits that the defaults have come to match
 }
 
-// Tells a file that nobody has touched from one that was put back with the same contents.
+// Changes when a file is written or replaced, even with the same contents, or gets new permissions.
 data Stamp { inode: Int, changed: system.FileTime }
 
-// `seen` is the live file that `merged` was made from. They always differ.
+// `seen` is the live file that `merged` was made from. In a saved record, they always differ.
 data Pending {
   seen: List<u8>,
   merged: List<u8>,
@@ -171,12 +171,12 @@ pub fn Store.advance(self, baseline: Baseline, next: Baseline, seen: [u8], merge
     merged != seen or (last Store.read_live returned live and live == seen)
   }
 
+  pending = Pending { seen, merged, next, stamp: @live_stamp() }
   if merged == seen {
-    @check_unchanged(seen)
+    @check_unchanged(pending)
     return @save(Record { baseline: next })
   }
 
-  pending = Pending { seen, merged, next, stamp: @live_stamp() }
   @folder.stage(@live_name, merged, at: @draft_name())
   @folder.sync()
   @save(Record { baseline, pending })
@@ -190,17 +190,19 @@ pub fn Store.advance(self, baseline: Baseline, next: Baseline, seen: [u8], merge
 
 // A swap, unlike a rename, lets us see afterward that what we displaced was what we had merged.
 fn Store.put_draft_in_place(self, baseline: Baseline, pending: Pending) {
-  @check_unchanged(pending.seen)
+  @check_unchanged(pending)
   if @folder.swap(@draft_name(), @live_name) { return }
 
   // This disk can't swap, as NFS can't.
   @save(Record { baseline, pending: Pending { ..pending, is_by_rename: true } })
-  @check_unchanged(pending.seen)
+  @check_unchanged(pending)
   @folder.rename(@draft_name(), @live_name)
 }
 
-fn Store.check_unchanged(self, seen: [u8]) {
-  if @read_live() != seen { fail Refusal.edited_meanwhile(@folder.name_of(@live_name)) }
+fn Store.check_unchanged(self, pending: Pending) {
+  if @read_live() != pending.seen or @live_stamp() != pending.stamp {
+    fail Refusal.edited_meanwhile(@folder.name_of(@live_name))
+  }
 }
 
 // Finishes or drops any pending upgrade, and returns the baseline that goes with the live file.
