@@ -70,6 +70,10 @@ test "a line that isn't understood is refused, with its number" {
   expect parse("a = x \\\n  --y=1") fails BadLine { number: 1, problem: :continued }
 }
 
+test "an equals sign in a comment doesn't make a setting of a bare word" {
+  expect parse("skip-auth # like auth=off") fails BadLine { number: 1, problem: :not_a_setting }
+}
+
 fn keeps_comments(before: Str, after: Str) -> Bool { parse(after).keeps_comments_of(parse(before)) }
 
 const commented = ["# why", "  # why \r\n", "[s] # why", "a = 1 # why", "a = # why"]
