@@ -113,3 +113,15 @@ test "a file that's read gives back every byte" (pieces: List<Piece>, stray: u8?
   document = parse(bytes) catch _ { return }
   expect document.bytes() == bytes
 }
+
+fn settings_or_refusal(text: Str) -> Settings? {
+  parse(text).settings() catch _ { none }
+}
+
+test "a comment doesn't change what a line sets, or whether it's refused" (pieces: List<Piece>) {
+  // An open quote takes in the rest of its line, and `b = #` has a value only while nothing
+  // follows.
+  text = pieces.filter(piece => piece is not :quote | :hash).map(piece => piece.text).join("")
+  remark = each(" # why", "\t; x = y", " # [t] x", " # it's 'x'")
+  expect settings_or_refusal(text + remark) == settings_or_refusal(text)
+}
