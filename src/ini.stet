@@ -44,7 +44,8 @@ pub fn is_key(key: [u8]) -> Bool {
   not (is_blank_or_comment(key)
     or key.starts_with("[")
     or key.starts_with(byte_order_mark)
-    or key.has('='))
+    or key.has('=')
+    or value_in(key) != key)
 }
 
 // A byte above 127 is part of a letter such as é.

@@ -31,7 +31,7 @@ pub proof fn new_names_are_final(declared: Renames, name: Name) {
 fn parse_name(text: [u8]) -> Name? {
   (section, rest) = ini.cut_section(text.trim()) else (text[..0], text)
   key = rest.trim()
-  if not ini.is_key(key) or ini.value_in(key) != key or key.contains("->") { return none }
+  if not ini.is_key(key) or key.contains("->") { return none }
   Name { section, key }
 }
 
