@@ -47,6 +47,12 @@ printf '# caf\351\n' >> etc/app.conf
 cat v3 | expect_exit 0 upgrade "$PWD/etc/app.conf" /dev/stdin
 printf '# ours\nport = 81\nworkers = 8\n# caf\351\n' | cmp - etc/app.conf
 
+# A report that can't be printed is trouble like any other, and the upgrade stands.
+code=0
+"$PROGRAM" upgrade etc/app.conf v2 > /dev/full 2> err || code=$?
+[ "$code" = 2 ] || { echo "lost output: expected exit 2, got $code"; exit 1; }
+grep -q 'workers = 4' etc/app.conf
+
 # A pipe is no settings file.
 mkfifo pipe
 expect_exit 2 init pipe v1
