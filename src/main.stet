@@ -150,7 +150,8 @@ fn upgrade_file(file: cli.File, release: Release) -> (upgrade.Plan, Text) {
 fn report(plan: upgrade.Plan, conflicts_path: Str) -> u8 {
   match plan {
     :ready(merged) => {
-      for change in merged.changes { Console.print(describe(change)) }
+      // Unlike a print, this fails if the output is lost, so the exit code is ours to choose.
+      io.write_stdout(merged.changes.map(change => "{describe(change)}\n").join(""))
       exit_done
     }
     :blocked(questions) => {
