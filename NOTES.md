@@ -3,6 +3,22 @@
 ## Open questions about the spec
 - **Which format?** The spec names none. This reads INI-style files, and refuses a line that it
   doesn't understand, since a guess could damage a setting.
+- **Should files that only look like this format be refused?** They aren't, and can be merged wrongly
+  with no warning. Refusing them would also refuse some fair files.
+  - Repeated headers are one section. If the package adds a second `[Route]` block, its lines go into
+    the first.
+  - An indented line such as `bar>=2` is a setting, and doesn't continue the value above it.
+  - In `cmd = a ; b` the value is `a`. A change to `b` is no edit, so a new default replaces `a`.
+- **Should a crash be guessed at, if its draft was removed or changed and the file was edited too?**
+  Nothing is left to tell by. Here the upgrade is taken as finished, which never replaces an edit. If
+  it wasn't finished, the old values count as edits, against rule 6. It could stop and ask instead.
+- **Should a disk that can't swap files, such as NFS, be refused?** Here it's used, though an edit
+  that's saved in the last instant is then lost with no warning, against rule 1.
+- **Should what's remembered be guarded against other tools?** It's beside the file, with no checksum.
+  A search and replace over the whole folder can change a remembered default along with my value. That
+  edit then looks untouched, and the next default replaces it.
+- **Should empty defaults be refused?** Here they remove every untouched setting, even if they came
+  from a pipe whose writer failed. An upgrade with the real defaults adds those settings again.
 - **Is it a conflict when the administrator and the package both change a value?** Here it is, and so
   is a changed value whose setting the package drops. A deletion never is: it just stands.
 - **Is a changed value still the administrator's once the default has caught up with it?** Here it
@@ -28,24 +44,26 @@
 - In `color = #fff` and `separator = ;` the mark is a value. In `name = # why` the value is empty.
 - After a letter or a digit, a quote mark opens a quote only if the next one closes it, which a `'`
   does at the end of a word. So `-p'a #1'` is a value, and `it's # why` and `19" # why` have comments.
+  But `it's # the users' choice` is all value.
   Anywhere else a quote that's never closed takes the rest of the line, as `"C:\dir\" # why` does.
 - A value that ends in a backslash is refused, since it may go on to the next line.
 - A new setting goes at the end of its section, with the comments above it in the defaults. A missing
   section is added at the end of the file, even if the administrator had removed it.
 - Comments and headers in the live file are never updated or removed, even if their setting is.
+- When a repeated setting takes a new list, each comment stays on its line, and not with its value.
 - A setting that's renamed into another section takes the comments directly above it along.
 - If renames fold several settings into one, and any of them was edited, that's a conflict unless all
   were deleted. `keep` keeps every line, under the new name. A deleted setting counts as one of them,
   even after the package has dropped it. Changing an old name to its final one by hand is no fold.
 - An answer counts only while the three values that it was given for stay the same.
 - What an upgrade prints has names but no values, since values may be secrets.
+- If that report can't be printed, the run exits with 2, and the upgrade stands.
+- A file's name can have up to 237 bytes, since the names beside it are longer.
 - A missing file is an error, and is never created. So is naming the file as its own defaults.
 - `init` can be repeated with the same defaults, but never replaces them. To start over, remove
   `.FILE.upconf`.
 - Restoring an older copy of the file doesn't restore its defaults, so its differences count as edits.
-- If a crash's draft is removed or changed by hand and the file is edited too, the upgrade is taken as
-  finished. If it wasn't, the old values then count as edits. A change to a draft that never went live
-  is dropped with it, if the file wasn't touched.
+- If a crash left the file untouched, its draft is dropped, along with any change that was made to it.
 - An upgrade is refused while a program has the file open for writing, where Linux can tell.
 - Runs on the same file wait for each other. Other hard links to the file keep its old contents.
 - A state folder is refused unless it belongs to root, the user or the file's owner. If it's open to
