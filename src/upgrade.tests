@@ -82,6 +82,11 @@ test "an edit inside quotes that begin in the middle of a word is an edit" {
   expect outcome("run = db -p'a #1'\n", "run = db\n", "run = db -p'a #2'\n", "") == "conflict"
 }
 
+test "an edit inside such quotes is an edit if another command follows them" {
+  expect outcome("run = db -p'a #1'; ls\n", "run = db\n", "run = db -p'a #2'; ls\n", "")
+    == "conflict"
+}
+
 test "a comment after a lone quote mark isn't an edit" {
   expect outcome("rack = 19\"\n", "rack = 23\"\n", "rack = 19\" # measured\n", "")
     == "rack = 23\" # measured\n"
