@@ -56,6 +56,13 @@ test "a line is read as the value and the comment that it was made from" (words:
   expect (entry.value.utf8_lossy(), entry.tail.utf8_lossy()) == (value, remark)
 }
 
+test "a quote ends at its closing mark, whatever sign follows that" {
+  sign = Char(u8(each(1..128)))
+  if sign is 'a'..='z' | 'A'..='Z' | '0'..='9' | '\n' { return }
+  value = "{each(Word.all).text}{sign}x"
+  expect listed("a = {value}") == ["a={value}"]
+}
+
 test "a line that isn't understood is refused, with its number" {
   expect parse("a = 1\n{each("Port 22", "= 1", "\u{feff}b = 1")}") fails BadLine {
     number: 2,
