@@ -43,8 +43,8 @@
 - A name that's repeated in a section is one setting, with a list of values in which order matters.
 - In `color = #fff` and `separator = ;` the mark is a value. In `name = # why` the value is empty.
 - After a letter or a digit, a quote mark opens a quote only if the next one closes it, which a `'`
-  does at the end of a word. So `-p'a #1'` is a value, and `it's # why` and `19" # why` have comments.
-  But `it's # the users' choice` is all value.
+  does unless a letter or a digit follows it. So `-p'a #1'; ls` is a value, and `it's # don't` and
+  `19" # why` have comments. But `it's # the users' choice` is all value.
   Anywhere else a quote that's never closed takes the rest of the line, as `"C:\dir\" # why` does.
 - A value that ends in a backslash is refused, since it may go on to the next line.
 - A new setting goes at the end of its section, with the comments above it in the defaults. A missing

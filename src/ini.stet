@@ -59,7 +59,7 @@ fn opens_quote(text: [u8], at: Int) -> Bool {
   mark = text[at]
   (_, some(after_next)) = text[at + 1..].cut(mark) else return false
   following = after_next.first() else return true
-  mark == '"' or following.is_space() or following is ',' | ')' | ']' | '}'
+  mark == '"' or not is_word_byte(following)
 }
 
 // Returns the value in the text that follows an equals sign, without its trailing comment.
