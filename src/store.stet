@@ -97,10 +97,14 @@ pub fn with_store<T: Owned, E>(file: Path, work: fn(Store, Baseline) -> T fails 
 
 pub fn Store.read_live(self) -> List<u8> {
   // A file that's being written may be half saved, and the rest would pass for deleted.
-  claim if succeeds {
+  claim before io.Folder.read {
     last io.Folder.is_open_for_writing(_, name) returned is_open
       and name == @live_name
       and is_open != true
+  }
+
+  claim if succeeds {
+    last io.Folder.read(_, name, _) returned contents and name == @live_name and result == contents
   }
 
   if @folder.is_open_for_writing(@live_name) == true {
@@ -111,6 +115,13 @@ pub fn Store.read_live(self) -> List<u8> {
 }
 
 fn Store.live_stamp(self) -> Stamp? {
+  claim if succeeds {
+    last file_details.metadata_in(_, name) returned found
+      and name == @live_name
+      and result?.inode == found?.inode
+      and result?.changed == found?.changed
+  }
+
   metadata = try file_details.metadata_in(@folder, @live_name)
   Stamp { inode: metadata.inode, changed: metadata.changed }
 }
@@ -156,6 +167,11 @@ pub fn Store.advance(self, baseline: Baseline, next: Baseline, seen: [u8], merge
       baseline,
       pending: Pending { seen, merged, next, is_by_rename: true, stamp },
     })
+  }
+
+  // An upgrade that has something to change doesn't succeed without taking the step.
+  claim if succeeds and merged != seen {
+    io.Folder.swap returned true or io.Folder.rename returned _
   }
 
   // The draft copies the live file's permissions, so the stamp that vouches for them comes first.
@@ -271,4 +287,14 @@ fn Store.load(self) -> Record? {
   bytes.try_decode<Record>(saved) else fail Refusal.damaged(@state.name_of(record_name))
 }
 
-fn Store.save(self, record: Record) { @state.save(record_name, bytes.encode(record)) }
+fn Store.save(self, record: Record) {
+  // The order of the steps only helps if each record is on the disk before the next step.
+  claim if succeeds {
+    last io.Folder.save(_, name, saved, _, durable) returned _
+      and name == record_name
+      and saved == bytes.encode(record)
+      and durable
+  }
+
+  @state.save(record_name, bytes.encode(record))
+}
