@@ -9,11 +9,15 @@
     the first.
   - An indented line such as `bar>=2` is a setting, and doesn't continue the value above it.
   - In `cmd = a ; b` the value is `a`. A change to `b` is no edit, so a new default replaces `a`.
+    The ends of `border = 1px #fff` and `-p'a #1'x` are taken for comments in the same way. If a
+    comment had to have its own line, these would be safe, but adding one to a value would be an edit.
 - **Should a crash be guessed at, if its draft was removed or changed and the file was edited too?**
   Nothing is left to tell by. Here the upgrade is taken as finished, which never replaces an edit. If
   it wasn't finished, the old values count as edits, against rule 6. It could stop and ask instead.
 - **Should a disk that can't swap files, such as NFS, be refused?** Here it's used, though an edit
   that's saved in the last instant is then lost with no warning, against rule 1.
+- **Should a chmod in the last instant be carried over?** Here it's lost with no warning, if it comes
+  between the last check and the swap. It could be copied from the displaced file, or reported.
 - **Should what's remembered be guarded against other tools?** It's beside the file, with no checksum.
   A search and replace over the whole folder can change a remembered default along with my value. That
   edit then looks untouched, and the next default replaces it.
@@ -57,7 +61,8 @@
   even after the package has dropped it. Changing an old name to its final one by hand is no fold.
 - An answer counts only while the three values that it was given for stay the same.
 - What an upgrade prints has names but no values, since values may be secrets.
-- If that report can't be printed, the run exits with 2, and the upgrade stands.
+- If a finished upgrade's report can't be printed, the run exits with 2, and the upgrade stands. A
+  blocked one still exits with 1, unless a closed pipe ends it by SIGPIPE.
 - A file's name can have up to 237 bytes, since the names beside it are longer.
 - A missing file is an error, and is never created. So is naming the file as its own defaults.
 - `init` can be repeated with the same defaults, but never replaces them. To start over, remove
