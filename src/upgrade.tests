@@ -92,6 +92,12 @@ test "a comment after a lone quote mark isn't an edit" {
     == "rack = 23\" # measured\n"
 }
 
+test "a color at the end of a value is part of it" {
+  (was, now) = ("border = 1px #fff\n", "border = 2px #ccc\n")
+  expect outcome(was, now, "border = 1px #000\n", "") == "conflict"
+  expect outcome(was, now, was, "") == now
+}
+
 // The spec, in its own words. None is a conflict.
 fn model(was: List<Text>, now: List<Text>, local: List<Text>) -> List<Text>? {
   if local == was { return now }        // Untouched settings take the new default.
