@@ -62,9 +62,22 @@ fn opens_quote(text: [u8], at: Int) -> Bool {
   mark == '"' or not is_word_byte(following)
 }
 
+// Whether a word of nothing but comment marks begins here.
+spec fn has_lone_marks_at(text: [u8], start: Int) -> Bool {
+  (start == 0 or text[start - 1].is_space()) and any end in start + 1..=text.size {
+    (end == text.size or text[end].is_space()) and every at in start..end { text[at] is '#' | ';' }
+  }
+}
+
 // Returns the value in the text that follows an equals sign, without its trailing comment.
 pub fn value_in(after_equals: [u8]) -> [u8] {
   claim result.is_prefix_of(after_equals.trim_start())
+
+  // An edit to what's left out goes unseen, so that has to be plainly marked as a comment.
+  claim result == after_equals.trim() or any start in result.size..after_equals.trim().size {
+    has_lone_marks_at(after_equals.trim(), start)
+      and every at in result.size..start { after_equals.trim()[at].is_space() }
+  }
 
   text = after_equals.trim()
 

@@ -44,10 +44,14 @@ table Word       | text: Str {
   spaced_mark    | "-F' ; '"
   lone_mark      | "-F';'"
   in_call        | "f(r'a # b', r'c')"
+  color          | "#fff"
+  after_marks    | ";#;x"
+  before_marks   | "x#;"
+  marked_quote   | `#"a # b"`
 }
 
 const unquoted_endings = ["x", "it's", "90's", "café's", "dogs'", `19"`, `5'10"`]
-const remarks = ["", " # why", "\t;why", " # don't", " # see 'man x'"]
+const remarks = ["", " # why", "\t; why", " # don't", " # see 'man x'", " ##\twhy", " ;#", " # #x"]
 
 test "a line is read as the value and the comment that it was made from" (words: List<Word>) {
   value = (words.map(word => word.text) + [each(unquoted_endings)]).join(" ")

@@ -14,6 +14,7 @@ pub table Value | text: Str {
   two           | "2"
   empty         | ""
   color         | "#fff"
+  one_and_color | "1 #fff"
   open_quote    | "\"x"
 }
 
