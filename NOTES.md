@@ -8,9 +8,6 @@
   - Repeated headers are one section. If the package adds a second `[Route]` block, its lines go into
     the first.
   - An indented line such as `bar>=2` is a setting, and doesn't continue the value above it.
-  - In `cmd = a ; b` the value is `a`. A change to `b` is no edit, so a new default replaces `a`.
-    The ends of `border = 1px #fff` and `-p'a #1'x` are taken for comments in the same way. If a
-    comment had to have its own line, these would be safe, but adding one to a value would be an edit.
 - **Should a crash be guessed at, if its draft was removed or changed and the file was edited too?**
   Nothing is left to tell by. Here the upgrade is taken as finished, which never replaces an edit. If
   it wasn't finished, the old values count as edits, against rule 6. It could stop and ask instead.
@@ -45,10 +42,13 @@
 - Names and values are compared byte for byte, so case and quotes matter. Spacing, comments and the
   order of different settings don't. A setting that's commented out is deleted.
 - A name that's repeated in a section is one setting, with a list of values in which order matters.
-- In `color = #fff` and `separator = ;` the mark is a value. In `name = # why` the value is empty.
+- In `color = #fff` and `separator = ;` the mark is a value. In `name = # why` the value is empty,
+  but `name = ## why` is all value.
+- In a name or a rename, any mark that follows a space outside quotes begins a comment. So
+  `Track #1 = x` is refused, and `a -> b #why` renames `a` to `b`.
 - After a letter or a digit, a quote mark opens a quote only if the next one closes it, which a `'`
-  does unless a letter or a digit follows it. So `-p'a #1'; ls` is a value, and `it's # don't` and
-  `19" # why` have comments. But `it's # the users' choice` is all value.
+  does unless a letter or a digit follows it. So `-p'a # b'; ls` is a value, and `it's # don't`,
+  `19" # why` and `-p'a # b'x` have comments. But `it's # the users' choice` is all value.
   Anywhere else a quote that's never closed takes the rest of the line, as `"C:\dir\" # why` does.
 - A value that ends in a backslash is refused, since it may go on to the next line.
 - A new setting goes at the end of its section, with the comments above it in the defaults. A missing

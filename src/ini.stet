@@ -45,7 +45,7 @@ pub fn is_key(key: [u8]) -> Bool {
     or key.starts_with("[")
     or key.starts_with(byte_order_mark)
     or key.has('=')
-    or value_in(key) != key)
+    or names_in(key) != key)
 }
 
 // A byte above 127 is part of a letter such as é.
@@ -84,6 +84,18 @@ pub fn value_in(after_equals: [u8]) -> [u8] {
   // `# why` is a comment on an empty value, but `#fff` and a lone `;` are values.
   if text.size > 1 and is_comment_mark(text[0]) and text[1].is_space() { return text[..0] }
 
+  before_comment(text, needs_lone_marks: true)
+}
+
+// Returns a key or a rename without its trailing comment. Unlike in a value, `#why` is one here.
+pub fn names_in(text: [u8]) -> [u8] { before_comment(text.trim(), needs_lone_marks: false) }
+
+fn starts_with_lone_marks(text: [u8]) -> Bool {
+  end = text.find_where(byte => not is_comment_mark(byte)) else return true
+  text[end].is_space()
+}
+
+fn before_comment(text: [u8], needs_lone_marks: Bool) -> [u8] {
   var quote: u8? = none, is_escaped = false
   for at, byte in text {
     if is_escaped {
@@ -94,7 +106,7 @@ pub fn value_in(after_equals: [u8]) -> [u8] {
     } else if byte is '"' | '\'' {
       if opens_quote(text, at) { quote = byte }
     } else if is_comment_mark(byte) and at > 0 and text[at - 1].is_space() {
-      return text[..at].trim_end()
+      if not needs_lone_marks or starts_with_lone_marks(text[at..]) { return text[..at].trim_end() }
     }
   }
 

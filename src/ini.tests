@@ -20,7 +20,7 @@ test "line endings and a byte-order mark are no part of a setting" {
 
 test "a trailing comment is no part of the value" {
   expect listed("a = 1 # why") == ["a=1"]
-  expect listed("a = 1\t;why") == ["a=1"]
+  expect listed("a = 1\t; why") == ["a=1"]
   expect listed("a =  # fill this in") == ["a="]
   expect listed("a = it's fine # why") == ["a=it's fine"]
   expect listed(`a = "x" # why`) == [`a="x"`]
@@ -29,6 +29,20 @@ test "a trailing comment is no part of the value" {
 test "a comment mark can be part of a value" {
   value = each("#fff", ";", "x#y;z", `"x # y"`, `'x ; y'`, `"x \" # y"`, `"open # y`, "x = y")
   expect listed("a = {value}") == ["a={value}"]
+}
+
+test "once a value has begun, only marks that stand alone begin a comment" {
+  expect listed("a = 1px #fff # why") == ["a=1px #fff"]
+  expect listed("a = 10 ## why") == ["a=10"]
+  expect listed("a = 80 #why") == ["a=80 #why"]
+  expect listed("a = 80 ;\r\n") == ["a=80"]
+  expect listed("cmd = a ; b") == ["cmd=a"]
+  expect listed("a = ## why") == ["a=## why"]
+}
+
+test "outside a value, a comment needs no space after its mark" {
+  expect listed("#a = 1\n[s] ;why\nb = 2") == ["[s] b=2"]
+  expect parse("Track #1 = x") fails BadLine { number: 1, problem: :not_a_setting }
 }
 
 // What a value is made of. Each quote is closed, and may begin or end in the middle of a word.
@@ -40,6 +54,8 @@ table Word       | text: Str {
   after_sign     | `x="a \" # b"`
   after_letter   | "-p'a #1'"
   after_digit    | "-1'a #b'"
+  letter_spaced  | "-p'a # 1'"
+  digit_spaced   | "-1'a # b'"
   double_in_word | `-m"a ; b"c`
   spaced_mark    | "-F' ; '"
   lone_mark      | "-F';'"

@@ -36,7 +36,7 @@ fn parse_name(text: [u8]) -> Name? {
 }
 
 fn parse_rename(line: [u8]) -> (Name, Name)? {
-  (from, to) = ini.value_in(line).cut_bytes("->")
+  (from, to) = ini.names_in(line).cut_bytes("->")
   (try parse_name(from), try parse_name(try to))
 }
 

@@ -12,6 +12,10 @@ test "a rename can change the key, the section or both" {
   expect followed(list, "b") == "b"
 }
 
+test "a comment after a rename needs no space after its mark" {
+  expect followed("a -> b {each("#why", ";c -> d")}", "a") == "b"
+}
+
 test "a chain is followed to its end, in whatever order it's written" {
   list = each("a -> b\nb -> c\nc -> d", "c -> d\na -> b\nb -> c\na -> b")
   expect followed(list, each("a", "b", "c", "d")) == "d"

@@ -19,7 +19,7 @@ test "a comment outlives its setting" {
 
 test "a comment that the new value would swallow moves above it" {
   expect rewritten("a = 1 # why\n", "a = \"open") == "# why\na = \"open\n"
-  expect rewritten("a = 1 #why\n", "a =") == "#why\na = \n"
+  expect rewritten("a = 1 ## why\n", "a =") == "## why\na = \n"
 }
 
 test "a repeated setting grows and shrinks where it is" {

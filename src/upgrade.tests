@@ -79,12 +79,13 @@ test "moving settings around isn't an edit, even if they are then folded togethe
 }
 
 test "an edit inside quotes that begin in the middle of a word is an edit" {
-  expect outcome("run = db -p'a #1'\n", "run = db\n", "run = db -p'a #2'\n", "") == "conflict"
+  start = "run = db -p'a {each("#", "# ")}"
+  expect outcome("{start}1'\n", "run = db\n", "{start}2'\n", "") == "conflict"
 }
 
 test "an edit inside such quotes is an edit if another command follows them" {
-  expect outcome("run = db -p'a #1'; ls\n", "run = db\n", "run = db -p'a #2'; ls\n", "")
-    == "conflict"
+  start = "run = db -p'a {each("#", "# ")}"
+  expect outcome("{start}1'; ls\n", "run = db\n", "{start}2'; ls\n", "") == "conflict"
 }
 
 test "a comment after a lone quote mark isn't an edit" {
