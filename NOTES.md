@@ -50,7 +50,8 @@
   does unless a letter or a digit follows it. So `-p'a # b'; ls` is a value, and `it's # don't`,
   `19" # why` and `-p'a # b'x` have comments. But `it's # the users' choice` is all value.
   Anywhere else a quote that's never closed takes the rest of the line, as `"C:\dir\" # why` does.
-- A value that ends in a backslash is refused, since it may go on to the next line.
+- A value that ends in a backslash is refused, since it may go on to the next line. One that's already
+  in the remembered defaults is read as it stands.
 - A new setting goes at the end of its section, with the comments above it in the defaults. A missing
   section is added at the end of the file, even if the administrator had removed it.
 - Comments and headers in the live file are never updated or removed, even if their setting is.

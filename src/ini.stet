@@ -143,7 +143,6 @@ fn parse_entry(text: [u8], section: [u8]) -> Entry {
   key = before.trim()
   if not is_key(key) { fail Problem.not_a_setting }
   value = value_in(after)
-  if value.ends_with("\\") { fail Problem.continued }
 
   key_start = before.size - before.trim_start().size
   value_start = text.size - if value.is_empty() { after.size } else { after.trim_start().size }
@@ -168,7 +167,7 @@ fn parse_content(text: [u8], section: [u8]) -> Content {
   :header(text, name)
 }
 
-pub fn parse(bytes: [u8]) -> Document {
+pub fn parse(bytes: [u8], allows_backslash: Bool = false) -> Document {
   claim if succeeds { result.text() == bytes }
 
   var rest = bytes.strip_prefix(byte_order_mark) else bytes
@@ -180,6 +179,10 @@ pub fn parse(bytes: [u8]) -> Document {
     text = whole.strip_suffix("\r\n") else whole.strip_suffix("\n") else whole
     content = parse_content(text, section) catch problem {
       fail BadLine { number: lines.size + 1, problem }
+    }
+
+    if content is :entry(entry) and entry.value.ends_with("\\") and not allows_backslash {
+      fail BadLine { number: lines.size + 1, problem: :continued }
     }
 
     if content is :header(_, name) { section = name }

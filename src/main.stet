@@ -38,7 +38,7 @@ claim before store.Store.advance(_, baseline, _, seen, _) {
     and seen == live
     and baseline == recovered
     and ini.parse(seen) returns file
-    and ini.parse(baseline.defaults) returns remembered
+    and ini.parse(baseline.defaults, allows_backslash: true) returns remembered
     and local == file
     and previous.defaults == remembered
     and previous.hidden_edits == baseline.hidden_edits
@@ -77,8 +77,10 @@ const exit_done: u8 = 0
 const exit_conflicts: u8 = 1
 const exit_trouble: u8 = 2
 
-fn parse(name: Str, bytes: [u8]) -> ini.Document {
-  ini.parse(bytes) catch bad { fail Refusal.bad_line(name, bad.number, bad.problem.message) }
+fn parse(name: Str, bytes: [u8], allows_backslash: Bool = false) -> ini.Document {
+  ini.parse(bytes, allows_backslash) catch bad {
+    fail Refusal.bad_line(name, bad.number, bad.problem.message)
+  }
 }
 
 fn read_defaults(defaults: cli.File, file: cli.File) -> ini.Document {
@@ -129,7 +131,8 @@ fn upgrade_file(file: cli.File, release: Release) -> (upgrade.Plan, Text) {
   store.with_store(file.path(), (state, baseline) => {
     seen = state.read_live()
     previous = Previous {
-      defaults: parse("the remembered defaults", baseline.defaults),
+      // An earlier version accepted `dir = x #or C:\`, and nobody can mend a remembered line.
+      defaults: parse("the remembered defaults", baseline.defaults, allows_backslash: true),
       hidden_edits: baseline.hidden_edits,
     }
 

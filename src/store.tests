@@ -306,6 +306,27 @@ test "an edit in the last instant is set aside, even if a crash follows the swap
   })
 }
 
+// Saves the record as the versions before this one did.
+fn remember_as_before(defaults: Str) {
+  record = Record { baseline: Baseline { defaults: defaults.bytes } }
+  write_file("etc/.app.upconf/record", bytes.encode(record))
+}
+
+test "a remembered line that has come to end in a backslash doesn't stop upgrades" with scenarios {
+  with_tracked_file(true, () => {
+    line = "dir = x #or C:\\\n"
+    remember_as_before(v1 + line)
+    write_file("etc/app", at_v1 + line)
+    expect run_command("upgrade etc/app v2").stderr.contains("etc/app:3: a value can't end in")
+
+    write_file("etc/app", at_v1)
+    write_file("next", v2 + line)
+    expect run_command("upgrade etc/app next").stderr.contains("next:5: a value can't end in")
+    expect run_command("upgrade etc/app v2").exit_code == 0
+    expect (live(), remembered()) == (at_v2, v2)
+  })
+}
+
 const state_folder: Path = "etc/.app.upconf"
 
 fn is_state_private() -> Bool {
