@@ -306,10 +306,29 @@ test "an edit in the last instant is set aside, even if a crash follows the swap
   })
 }
 
+const record_path = "etc/.app.upconf/record"
+
+fn saved_record() -> List<u8> {
+  scenarios.read_file_bytes(record_path) else panic("there's no record")
+}
+
+test "a search and replace over the folder doesn't make me lose an edit" with scenarios {
+  with_files(() => {
+    write_file("hosts", "host = 10.0.0.1\n")
+    write_file("etc/app", "host = 10.0.0.1\n")
+    expect run_command("init etc/app hosts").exit_code == 0
+    write_file("etc/app", "host = 10.0.0.7\n")
+    write_file(record_path, saved_record().replace("10.0.0.1", "10.0.0.7"))
+    result = run_command("upgrade etc/app hosts")
+    expect live() == "host = 10.0.0.7\n"
+    expect result.exit_code == 2 and result.stderr.contains("record is damaged")
+  })
+}
+
 // Saves the record as the versions before this one did.
 fn remember_as_before(defaults: Str) {
   record = Record { baseline: Baseline { defaults: defaults.bytes } }
-  write_file("etc/.app.upconf/record", bytes.encode(record))
+  write_file(record_path, bytes.encode(record))
 }
 
 test "a remembered line that has come to end in a backslash doesn't stop upgrades" with scenarios {
@@ -369,8 +388,8 @@ test "a disk that has no permissions can still be used" with scenarios {
 }
 
 fn is_pending() -> Bool {
-  record = scenarios.read_file_bytes("etc/.app.upconf/record") else panic("there's no record")
-  bytes.try_decode<Record>(record)?.pending is not none
+  record = bytes.try_decode<Record>(saved_record()) else panic("the record is damaged")
+  record.pending is not none
 }
 
 test "a file that I make private while its draft is written stays private" with scenarios {
