@@ -325,6 +325,65 @@ test "a search and replace over the folder doesn't make me lose an edit" with sc
   })
 }
 
+// The live file, the record and any draft.
+fn saved_files() -> List<List<u8>?> {
+  ["etc/app", record_path, "etc/.app.upconf-draft"].map(path => scenarios.read_file_bytes(path))
+}
+
+fn expect_damage_is_refused(damaged: [u8]) {
+  write_file(record_path, damaged)
+  before = saved_files()
+  for command in ["defaults etc/app", "init etc/app v1", "upgrade etc/app v2"] {
+    result = run_command(command)
+    expect (result.exit_code, result.stdout) == (2, "")
+    expect result.stderr.contains("record is damaged")
+    expect saved_files() == before
+  }
+}
+
+// What another tool may do to a file. A position wraps around at the file's end.
+type Damage =
+  | overwrite(at: u16, byte: u8)
+  | insert(at: u16, text: List<u8>)
+  | jump(from: u16, to: u16)  // leaves a part out, or repeats it
+  | cut_off(at: u16)
+  | append(text: List<u8>)
+  | replace_all(like_at: u16, byte: u8)
+
+fn Damage.done_to(self, file: [u8]) -> List<u8> {
+  match self {
+    :overwrite(at, byte) => concat([file[..at % file.size], [byte], file[at % file.size + 1..]])
+    :insert(at, text) => concat([file[..at % file.size], text, file[at % file.size..]])
+    :jump(from, to) => concat([file[..from % file.size], file[to % file.size..]])
+    :cut_off(at) => file[..at % file.size]
+    :append(text) => concat([file, text])
+    :replace_all(like_at, byte) => file.replace([file[like_at % file.size]], [byte])
+  }
+}
+
+test "whatever is done to the record, every command refuses it and changes nothing" (
+  damages: List<Damage>,
+) with scenarios {
+  with_tracked_file(true, () => {
+    record = saved_record()
+    for damage in damages {
+      if damage.done_to(record) != record { expect_damage_is_refused(damage.done_to(record)) }
+    }
+  })
+}
+
+test "a damaged record is refused at any stage of an upgrade, until it's restored" with scenarios {
+  set_time_limit(120s)
+  with_tracked_file(each(true, false), () => {
+    _ = simulate(() => run_command("upgrade etc/app v2"))
+    record = saved_record()
+    expect_damage_is_refused(record.replace("port = 80", "port = 81"))
+    write_file(record_path, record)
+    expect run_command("upgrade etc/app v3").exit_code == 0
+    expect live() == at_v3
+  })
+}
+
 // Saves the record as the versions before this one did.
 fn remember_as_before(defaults: Str) {
   record = Record { baseline: Baseline { defaults: defaults.bytes } }
