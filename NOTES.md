@@ -15,9 +15,6 @@
   that's saved in the last instant is then lost with no warning, against rule 1.
 - **Should a chmod in the last instant be carried over?** Here it's lost with no warning, if it comes
   between the last check and the swap. It could be copied from the displaced file, or reported.
-- **Should what's remembered be guarded against other tools?** It's beside the file, with no checksum.
-  A search and replace over the whole folder can change a remembered default along with my value. That
-  edit then looks untouched, and the next default replaces it.
 - **Should empty defaults be refused?** Here they remove every untouched setting, even if they came
   from a pipe whose writer failed. An upgrade with the real defaults adds those settings again.
 - **Is it a conflict when the administrator and the package both change a value?** Here it is, and so
@@ -30,13 +27,15 @@
   could bring a deleted setting back. Restoring an older copy of the file can cause it too.
 
 ## Rules that must always hold
-1. A value that I changed or added is never replaced or dropped unless I say so.
+1. A value that I changed or added is never replaced or dropped unless I say so, even if another tool
+   has changed what's remembered.
 2. A setting that I deleted stays deleted.
 3. A setting that I never touched takes the new default, even under a new name.
 4. While any conflict is unsettled, my file stays exactly as it was.
 5. None of my comments is lost.
 6. My file and the remembered defaults advance together. After a kill or a power cut both are old or
    both are new, even if I edit the file before the next upgrade.
+7. A refused run leaves my file and its remembered defaults as they were.
 
 ## Other rules that a user would notice
 - Names and values are compared byte for byte, so case and quotes matter. Spacing, comments and the
@@ -68,6 +67,8 @@
 - A missing file is an error, and is never created. So is naming the file as its own defaults.
 - `init` can be repeated with the same defaults, but never replaces them. To start over, remove
   `.FILE.upconf`.
+- An old record gets its checksum from a repeated `init`, an upgrade that goes through, or the
+  recovery from a crash. Versions from before the checksum then take it for damaged.
 - Restoring an older copy of the file doesn't restore its defaults, so its differences count as edits.
 - If a crash left the file untouched, its draft is dropped, along with any change that was made to it.
 - An upgrade is refused while a program has the file open for writing, where Linux can tell.

@@ -65,8 +65,10 @@ test "init refuses what it can't use, and remembers nothing" with scenarios {
 test "a damaged record is reported, and not replaced" with scenarios {
   with_tracked_file(() => {
     write_file(".app.upconf/record", "junk")
-    expect run_command(each("defaults app", "init app v1"))
-      == refusal(".app.upconf/record is damaged")
+    expect run_command(each("defaults app", "init app v1")) == refusal(
+      ".app.upconf/record is damaged; to start over, remove .app.upconf, and run "
+        + "`upconf init` with a fresh copy of the defaults that the file is based on"
+    )
   })
 }
 

@@ -7,7 +7,7 @@ pub type Refusal =
   | not_tracked(file: Text)
   | already_tracked(file: Text)
   | foreign_folder(folder: Text)
-  | damaged(file: Text)
+  | damaged(record: Text, folder: Text)
   | being_written(file: Text)
   | edited_meanwhile(file: Text)
   | late_edit(file: Text)
@@ -20,7 +20,8 @@ pub Refusal is Shown {
       :not_tracked(file) => "{file} has no remembered defaults; run `upconf init` first"
       :already_tracked(file) => "{file} already has other defaults; use `upconf upgrade`"
       :foreign_folder(folder) => "{folder} belongs to another user, so it can't be trusted"
-      :damaged(file) => "{file} is damaged"
+      :damaged(record, folder) => "{record} is damaged; to start over, remove {folder}, and run "
+        + "`upconf init` with a fresh copy of the defaults that the file is based on"
       :being_written(file) =>
         "a program has {file} open for writing; try again once it has finished"
       :edited_meanwhile(file) =>

@@ -12,6 +12,7 @@ import file_details
 import io
 import system
 import unix { Process }
+import ./checksum
 import ./ini
 import ./refusal { Refusal }
 
@@ -282,9 +283,18 @@ fn read_if_present(folder: io.Folder, name: Str) -> List<u8>? {
   folder.read(name) catch io.Error { reason: :missing, .. } { none }
 }
 
+fn decode(saved: [u8]) -> Record? { bytes.try_decode<Record>(try checksum.unwrap(saved)) }
+
 fn Store.load(self) -> Record? {
+  claim if succeeds and result is some(record) {
+    last io.Folder.read(_, name, _) returned saved
+      and name == record_name
+      and checksum.unwrap(saved) is some(contents)
+      and bytes.try_decode<Record>(contents) == record
+  }
+
   saved = try read_if_present(@state, record_name)
-  bytes.try_decode<Record>(saved) else fail Refusal.damaged(@state.name_of(record_name))
+  decode(saved) else fail Refusal.damaged(@state.name_of(record_name), @state.name)
 }
 
 fn Store.save(self, record: Record) {
@@ -292,9 +302,9 @@ fn Store.save(self, record: Record) {
   claim if succeeds {
     last io.Folder.save(_, name, saved, _, durable) returned _
       and name == record_name
-      and saved == bytes.encode(record)
+      and saved == checksum.wrap(bytes.encode(record))
       and durable
   }
 
-  @state.save(record_name, bytes.encode(record))
+  @state.save(record_name, checksum.wrap(bytes.encode(record)))
 }

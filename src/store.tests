@@ -1,4 +1,5 @@
 // These tests interrupt the real main, and edit the file behind its back.
+import codec
 import sim
 import server/scenarios {
   CommandResult, check_all_or_nothing, main_host, read_file, run_command, write_file,
@@ -307,6 +308,7 @@ test "an edit in the last instant is set aside, even if a crash follows the swap
 }
 
 const record_path = "etc/.app.upconf/record"
+const draft_path = "etc/.app.upconf-draft"
 
 fn saved_record() -> List<u8> {
   scenarios.read_file_bytes(record_path) else panic("there's no record")
@@ -327,7 +329,7 @@ test "a search and replace over the folder doesn't make me lose an edit" with sc
 
 // The live file, the record and any draft.
 fn saved_files() -> List<List<u8>?> {
-  ["etc/app", record_path, "etc/.app.upconf-draft"].map(path => scenarios.read_file_bytes(path))
+  ["etc/app", record_path, draft_path].map(path => scenarios.read_file_bytes(path))
 }
 
 fn expect_damage_is_refused(damaged: [u8]) {
@@ -376,6 +378,9 @@ test "a damaged record is refused at any stage of an upgrade, until it's restore
   set_time_limit(120s)
   with_tracked_file(each(true, false), () => {
     _ = simulate(() => run_command("upgrade etc/app v2"))
+
+    // A power cut may still follow, and would itself empty a draft that the kill left unsynced.
+    if read_file(draft_path) is some(draft) { io.save("etc/.app.upconf-draft", draft) }
     record = saved_record()
     expect_damage_is_refused(record.replace("port = 80", "port = 81"))
     write_file(record_path, record)
@@ -384,7 +389,63 @@ test "a damaged record is refused at any stage of an upgrade, until it's restore
   })
 }
 
-// Saves the record as the versions before this one did.
+// The program saved these before there were checksums: after `init`, and just before the swap of an
+// upgrade to v2.
+fn old_record(is_pending: Bool) -> List<u8> {
+  start = concat([unhex("82ba7583e6822622e19a5821"), v1, unhex("60")])
+  if not is_pending { return start + unhex("e0") }
+  concat([
+    start,
+    unhex("85c60d3b352f9649a35ed1820507b2ae1a344098621b1d183e6b1b65b91a300056"),
+    at_v1,
+    unhex("5820"),
+    at_v2,
+    unhex("822622e19a582b"),
+    v2,
+    unhex("60"),
+  ])
+}
+
+fn unhex(text: Str) -> List<u8> { codec.from_hex(text) else panic("not hex") }
+
+test "a record that has any one byte changed or lost doesn't pass for an old one" {
+  record = decode(old_record(each(false, true))) else panic("the record is damaged")
+  saved = checksum.wrap(bytes.encode(record))
+  expect decode(saved) == record
+  for at, was in saved {
+    for damaged in [saved[..at], saved[at + 1..]] { expect decode(damaged) is none }
+    expect decode(concat([saved[..at], saved[at + 1..]])) is none
+    for byte in 0..256 {
+      if byte != was {
+        expect decode(concat([saved[..at], [u8(byte)], saved[at + 1..]])) is none
+      }
+    }
+  }
+}
+
+test "an old record opens, and is guarded from its next save" with scenarios {
+  with_tracked_file(true, () => {
+    write_file(record_path, old_record(is_pending: false))
+    expect remembered() == v1
+    expect run_command(
+      each("init etc/app v1", "upgrade etc/app v1", "upgrade etc/app v2")
+    ).exit_code == 0
+    expect_damage_is_refused(saved_record().replace("port = 80", "port = 81"))
+  })
+}
+
+test "an upgrade that an old record left pending is recovered, and then guarded" with scenarios {
+  with_tracked_file(true, () => {
+    (file, draft, defaults) = each((at_v1, at_v2, v1), (at_v2, at_v1, v2))
+    write_file(record_path, old_record(is_pending: true))
+    write_file("etc/app", file)
+    write_file(draft_path, draft)
+    expect (remembered(), live()) == (defaults, file)
+    expect_damage_is_refused(saved_record().replace("port = 80", "port = 81"))
+  })
+}
+
+// Saves a record with defaults that only an earlier version would have accepted.
 fn remember_as_before(defaults: Str) {
   record = Record { baseline: Baseline { defaults: defaults.bytes } }
   write_file(record_path, bytes.encode(record))
@@ -447,7 +508,7 @@ test "a disk that has no permissions can still be used" with scenarios {
 }
 
 fn is_pending() -> Bool {
-  record = bytes.try_decode<Record>(saved_record()) else panic("the record is damaged")
+  record = decode(saved_record()) else panic("the record is damaged")
   record.pending is not none
 }
 

@@ -53,6 +53,16 @@ code=0
 [ "$code" = 2 ] || { echo "lost output: expected exit 2, got $code"; exit 1; }
 grep -q 'workers = 4' etc/app.conf
 
+# A search and replace over the folder is noticed, and starting over keeps the edit.
+LC_ALL=C sed -i 's/workers = 4/workers = 5/' etc/app.conf etc/.app.conf.upconf/*
+cp etc/app.conf before
+expect_exit 2 upgrade etc/app.conf v2
+grep -q 'record is damaged; to start over, remove etc/.app.conf.upconf,' err
+rm -r etc/.app.conf.upconf
+expect_exit 0 init etc/app.conf v2
+expect_exit 0 upgrade etc/app.conf v2
+cmp before etc/app.conf
+
 # A pipe is no settings file.
 mkfifo pipe
 expect_exit 2 init pipe v1
