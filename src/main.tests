@@ -238,3 +238,18 @@ test "a value that became the default is still mine, until I give it up" with sc
     expect upgrade_to("port = 83\nworkers = 2\n") == CommandResult { stdout: "updated port\n" }
   })
 }
+
+const one_route = "[Route]\nGateway=a\nMetric=1\n"
+const two_routes = "[Route]\nGateway=a\nMetric=1\n\n[Route]\nGateway=b\nMetric=2\n"
+const repeated_header = "this section already has a header, and repeated blocks can't be merged"
+
+test "a second block with the same header isn't mixed into the first" with scenarios {
+  with_files(() => {
+    write_file("app", one_route)
+    write_file("first", one_route)
+    expect run_command("init app first") == CommandResult {}
+    result = upgrade_to(two_routes)
+    expect_state(one_route, one_route)
+    expect result == refusal("next:5: {repeated_header}")
+  })
+}
