@@ -211,6 +211,17 @@ pub fn Document.bytes(self) -> List<u8> {
   out
 }
 
+// Whether this line is a header for a section that an earlier line has already begun.
+pub spec fn Document.repeats_header_at(self, at: Int) -> Bool {
+  @lines[at].content is :header(_, section) and any earlier in 0..at {
+    @lines[earlier].content is :header(_, other) and other == section
+  }
+}
+
+pub spec fn Document.has_distinct_headers(self) -> Bool {
+  every at in 0..@lines.size { not @repeats_header_at(at) }
+}
+
 // The values of the lines that set this name, in order.
 pub spec fn Document.values(self, name: Name) -> [List<u8>] { values_of(@lines, name) }
 

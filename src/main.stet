@@ -58,6 +58,13 @@ claim before store.track(_, defaults) {
   last read_defaults returned shipped and defaults == shipped.text()
 }
 
+// Defaults are merged or remembered only if each section is one block, so no blocks get mixed up.
+claim before upgrade.plan(_, release, _, _) { release.defaults.has_distinct_headers() }
+
+claim before store.track {
+  last read_defaults returned shipped and shipped.has_distinct_headers()
+}
+
 // Nothing else changes a file.
 claim never uses files except [
   files.read,
