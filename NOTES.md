@@ -5,8 +5,6 @@
   doesn't understand, since a guess could damage a setting.
 - **Should files that only look like this format be refused?** They aren't, and can be merged wrongly
   with no warning. Refusing them would also refuse some fair files.
-  - Repeated headers are one section. If the package adds a second `[Route]` block, its lines go into
-    the first.
   - An indented line such as `bar>=2` is a setting, and doesn't continue the value above it.
 - **Should a crash be guessed at, if its draft was removed or changed and the file was edited too?**
   Nothing is left to tell by. Here the upgrade is taken as finished, which never replaces an edit. If

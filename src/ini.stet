@@ -222,6 +222,32 @@ pub spec fn Document.has_distinct_headers(self) -> Bool {
   every at in 0..@lines.size { not @repeats_header_at(at) }
 }
 
+// Returns the number of the first line that repeats a header.
+pub fn Document.first_repeated_header(self) -> Int? {
+  claim (result is none) == @has_distinct_headers()
+  claim if result is some(number) {
+    1 <= number <= @lines.size
+      and @repeats_header_at(number - 1)
+      and every at in 0..number - 1 { not @repeats_header_at(at) }
+  }
+
+  var begun = Set<List<u8>>()
+  for at, line in @lines {
+    invariant every earlier in 0..at { not @repeats_header_at(earlier) }
+    invariant every name: List<u8> {
+      begun.has(name) == any earlier in 0..at {
+        @lines[earlier].content is :header(_, other) and other == name
+      }
+    }
+
+    :header(_, section) = line.content else continue
+    if begun.has(section) { return at + 1 }
+    begun.add(section)
+  }
+
+  none
+}
+
 // The values of the lines that set this name, in order.
 pub spec fn Document.values(self, name: Name) -> [List<u8>] { values_of(@lines, name) }
 

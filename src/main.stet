@@ -59,7 +59,11 @@ claim before store.track(_, defaults) {
 }
 
 // Defaults are merged or remembered only if each section is one block, so no blocks get mixed up.
-claim before upgrade.plan(_, release, _, _) { release.defaults.has_distinct_headers() }
+claim before upgrade.plan(_, release, _, _) {
+  last read_defaults returned shipped
+    and release.defaults == shipped
+    and shipped.has_distinct_headers()
+}
 
 claim before store.track {
   last read_defaults returned shipped and shipped.has_distinct_headers()
@@ -98,7 +102,13 @@ fn read_defaults(defaults: cli.File, file: cli.File) -> ini.Document {
   // Every edit would pass for a default, and the next upgrade would replace it.
   if io.is_same_file(defaults.path(), file.path()) { fail Refusal.own_defaults(file.text()) }
 
-  parse(defaults.text(), io.read(defaults.path()))
+  document = parse(defaults.text(), io.read(defaults.path()))
+  if document.first_repeated_header() is some(number) {
+    reason = "this section already has a header, and repeated blocks can't be merged"
+    fail Refusal.bad_line(defaults.text(), number, reason)
+  }
+
+  document
 }
 
 fn read_release(defaults: cli.File, options: Upgrade, file: cli.File) -> Release {

@@ -253,3 +253,12 @@ test "a second block with the same header isn't mixed into the first" with scena
     expect result == refusal("next:5: {repeated_header}")
   })
 }
+
+test "init reports the first repeated header, however it's spaced, and makes nothing"
+    with scenarios {
+  with_files(() => {
+    write_file("twice", "[a]\n[b]\n[B]\n [ b ] # again\n[a]\n")
+    expect run_command("init app twice") == refusal("twice:4: {repeated_header}")
+    expect not io.exists(".app.upconf")
+  })
+}

@@ -466,6 +466,16 @@ test "a remembered line that has come to end in a backslash doesn't stop upgrade
   })
 }
 
+test "my file and the defaults that are already remembered may repeat a header" with scenarios {
+  with_tracked_file(true, () => {
+    remember_as_before("[s]\na = 1\n[s]\nb = 1\n")
+    write_file("etc/app", "[s]\na = 3\n[s]\nb = 1\n")
+    write_file("next", "[s]\na = 1\nb = 2\n")
+    expect run_command("upgrade etc/app next") == CommandResult { stdout: "updated [s] b\n" }
+    expect live() == "[s]\na = 3\n[s]\nb = 2\n"
+  })
+}
+
 const state_folder: Path = "etc/.app.upconf"
 
 fn is_state_private() -> Bool {
