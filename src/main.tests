@@ -262,3 +262,14 @@ test "init reports the first repeated header, however it's spaced, and makes not
     expect not io.exists(".app.upconf")
   })
 }
+
+const empty_defaults = "the new defaults are empty; if that's meant, put a comment in them"
+
+test "the output of a command that failed doesn't remove my settings" with scenarios {
+  with_tracked_file(() => {
+    write_file("app", v1)
+    result = upgrade_to("")
+    expect read_file("app") == v1
+    expect result == refusal(empty_defaults)
+  })
+}
