@@ -211,6 +211,9 @@ pub fn Document.bytes(self) -> List<u8> {
   out
 }
 
+// Whether this has nothing but white space and a byte order mark.
+pub fn Document.is_blank(self) -> Bool { @lines.all(line => line.content is :blank(_)) }
+
 // Whether this line is a header for a section that an earlier line has already begun.
 pub spec fn Document.repeats_header_at(self, at: Int) -> Bool {
   @lines[at].content is :header(_, section) and any earlier in 0..at {

@@ -69,6 +69,14 @@ claim before store.track {
   last read_defaults returned shipped and shipped.has_distinct_headers()
 }
 
+// Blank defaults are only merged after blank ones. Until there's a plan, my answers are left alone.
+claim before upgrade.plan(previous, release, _, _) {
+  not release.defaults.is_blank() or previous.defaults.is_blank()
+}
+
+claim before store.Store.save_conflicts { upgrade.plan returned _ }
+claim before store.Store.remove_conflicts { upgrade.plan returned _ }
+
 // Nothing else changes a file.
 claim never uses files except [
   files.read,

@@ -273,3 +273,39 @@ test "the output of a command that failed doesn't remove my settings" with scena
     expect result == refusal(empty_defaults)
   })
 }
+
+table Blank | text: Str {
+  space     | " "
+  tab       | "\t"
+  lf        | "\n"
+  cr        | "\r"
+  form_feed | "\u{c}"
+}
+
+test "blank defaults are refused unless the remembered ones are blank too" (blanks: List<Blank>)
+    with scenarios {
+  blank = "{each("", "\u{feff}")}{blanks.map(piece => piece.text).join("")}"
+  with_files(() => {
+    was_blank = each(false, true)
+    was = if was_blank { each("", "\u{feff} \r\n") } else { each(v1, "# none yet\n", "[s]\n") }
+    write_file("first", was)
+    expect run_command("init app first") == CommandResult {}
+    if was_blank {
+      expect upgrade_to(blank) == CommandResult {}
+      expect_state(edited, blank)
+    } else {
+      expect upgrade_to(blank) == refusal(empty_defaults)
+      expect_state(edited, was)
+    }
+  })
+}
+
+test "blank defaults don't cost me my answers" with scenarios {
+  with_tracked_file(() => {
+    expect upgrade_to("port = 8080\n") == blocked_by("conflict in port\n")
+    answer("take", "port")
+    list = read_file(list_path)
+    expect upgrade_to("\n") == refusal(empty_defaults)
+    expect read_file(list_path) == list
+  })
+}
