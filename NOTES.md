@@ -13,8 +13,6 @@
   that's saved in the last instant is then lost with no warning, against rule 1.
 - **Should a chmod in the last instant be carried over?** Here it's lost with no warning, if it comes
   between the last check and the swap. It could be copied from the displaced file, or reported.
-- **Should empty defaults be refused?** Here they remove every untouched setting, even if they came
-  from a pipe whose writer failed. An upgrade with the real defaults adds those settings again.
 - **Is it a conflict when the administrator and the package both change a value?** Here it is, and so
   is a changed value whose setting the package drops. A deletion never is: it just stands.
 - **Is a changed value still the administrator's once the default has caught up with it?** Here it

@@ -161,6 +161,11 @@ fn upgrade_file(file: cli.File, release: Release) -> (upgrade.Plan, Text) {
       hidden_edits: baseline.hidden_edits,
     }
 
+    // A pipe whose writer failed looks like a release that drops every setting.
+    if release.defaults.is_blank() and not previous.defaults.is_blank() {
+      fail Refusal.empty_defaults
+    }
+
     plan = upgrade.plan(previous, release, parse(file.text(), seen), read_answers(state))
     match plan {
       :ready(merged) => {

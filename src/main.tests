@@ -309,3 +309,11 @@ test "blank defaults don't cost me my answers" with scenarios {
     expect read_file(list_path) == list
   })
 }
+
+test "defaults that hold only a comment do remove the untouched settings" with scenarios {
+  with_tracked_file(() => {
+    write_file("app", "workers = 2\n")
+    expect upgrade_to("# all built in\n") == CommandResult { stdout: "removed workers\n" }
+    expect_state("", "# all built in\n")
+  })
+}

@@ -47,6 +47,12 @@ printf '# caf\351\n' >> etc/app.conf
 cat v3 | expect_exit 0 upgrade "$PWD/etc/app.conf" /dev/stdin
 printf '# ours\nport = 81\nworkers = 8\n# caf\351\n' | cmp - etc/app.conf
 
+# A pipe whose writer failed is refused.
+cp etc/app.conf before
+false | expect_exit 2 upgrade etc/app.conf /dev/stdin
+grep -q empty err
+cmp before etc/app.conf
+
 # A report that can't be printed is trouble like any other, and the upgrade stands.
 code=0
 "$PROGRAM" upgrade etc/app.conf v2 > /dev/full 2> err || code=$?
