@@ -317,3 +317,40 @@ test "defaults that hold only a comment do remove the untouched settings" with s
     expect_state("", "# all built in\n")
   })
 }
+
+fn chat_defaults(border: Str, shadow: Str, size: Int, channel: Str) -> Text {
+  "[ui]\nborder = {border}\nshadow = 0 {shadow} # soft\nsize = {size} # points\n"
+    + "[irc]\nchannels = #help {channel}\n"
+}
+
+fn chat_file(shadow: Str, size: Int, channel: Str) -> Text {
+  "[ui]\nborder = 1px #000\nshadow = 0 {shadow} # I like it soft\nsize = {size} ## checked\n"
+    + "[irc]\nchannels = #help {channel}\n[ui]\nfont = mono\n"
+}
+
+test "a file of colors and channels comes through bad defaults and good ones" with scenarios {
+  with_files(() => {
+    first = chat_defaults("1px #fff", "#111", 10, "#news")
+    write_file("first", first)
+    write_file("app", chat_file("#111", 10, "#news"))
+    expect run_command("init app first") == CommandResult {}
+    expect upgrade_to("") == refusal(empty_defaults)
+    expect upgrade_to(two_routes) == refusal("next:5: {repeated_header}")
+    expect upgrade_to(chat_defaults("2px #ccc", "#222", 12, "#announce"))
+      == blocked_by("conflict in [ui] border\n")
+    expect_state(chat_file("#111", 10, "#news"), first)
+
+    third = chat_defaults("1px #fff", "#222", 12, "#announce")
+    expect upgrade_to(third) == CommandResult {
+      stdout: "updated [ui] shadow\nupdated [ui] size\nupdated [irc] channels\n",
+    }
+
+    expect upgrade_to("# Every setting is now built in.\n")
+      == blocked_by("conflict in [ui] border\n")
+    expect_state(chat_file("#222", 12, "#announce"), third)
+
+    write_file("net", two_routes)
+    write_file("twice", two_routes)
+    expect run_command("init net twice") == refusal("twice:5: {repeated_header}")
+  })
+}
