@@ -1,26 +1,7 @@
 # Notes
 
 ## Open questions about the spec
-- **Which format?** The spec names none. This reads INI-style files, and refuses a line that it
-  doesn't understand, since a guess could damage a setting.
-- **Should files that only look like this format be refused?** They aren't, and can be merged wrongly
-  with no warning. Refusing them would also refuse some fair files.
-  - An indented line such as `bar>=2` is a setting, and doesn't continue the value above it.
-- **Should a crash be guessed at, if its draft was removed or changed and the file was edited too?**
-  Nothing is left to tell by. Here the upgrade is taken as finished, which never replaces an edit. If
-  it wasn't finished, the old values count as edits, against rule 6. It could stop and ask instead.
-- **Should a disk that can't swap files, such as NFS, be refused?** Here it's used, though an edit
-  that's saved in the last instant is then lost with no warning, against rule 1.
-- **Should a chmod in the last instant be carried over?** Here it's lost with no warning, if it comes
-  between the last check and the swap. It could be copied from the displaced file, or reported.
-- **Is it a conflict when the administrator and the package both change a value?** Here it is, and so
-  is a changed value whose setting the package drops. A deletion never is: it just stands.
-- **Is a changed value still the administrator's once the default has caught up with it?** Here it
-  is, so the next change of that default is a conflict, until they answer `take`. In the same way a
-  deleted setting stays deleted if the package drops it and later brings it back.
-- **The file has only an old name, and the remembered defaults have the new one. Is that one setting?**
-  Here it's an added setting that's folded into a deleted one, so it's a conflict. Otherwise a rename
-  could bring a deleted setting back. Restoring an older copy of the file can cause it too.
+None.
 
 ## Rules that must always hold
 1. A value that I changed or added is never replaced or dropped unless I say so, even if another tool
@@ -33,7 +14,22 @@
    both are new, even if I edit the file before the next upgrade.
 7. A refused run leaves my file and its remembered defaults as they were.
 
+These limits on them are accepted:
+- On a disk that can't swap files, such as NFS, an edit that's saved in the last instant is lost with
+  no warning (rule 1). So is a chmod between the last check and the swap, on any disk.
+- A change to a record that has no checksum yet may go unnoticed (rule 1).
+- If a crash's draft was removed or changed and the file was edited too, the upgrade is taken as
+  finished, which never replaces an edit. If it wasn't finished, the old values count as edits (rule 6).
+
 ## Other rules that a user would notice
+- An indented line such as `bar>=2` is the setting `bar>`, even if it was meant to go on from above.
+- It's a conflict if the package changes or drops a setting whose value I changed, unless we agree. A
+  deletion is no conflict: it just stands.
+- A changed value is still mine once the default has caught up with it, so the next change of that
+  default is a conflict, until I answer `take`. In the same way a deleted setting stays deleted if the
+  package drops it and later brings it back.
+- If the file has only an old name, and the remembered defaults have the new one, that's an added
+  setting that's folded into a deleted one, so it's a conflict. Restoring an older copy can cause it.
 - Names and values are compared byte for byte, so case and quotes matter. Spacing, comments and the
   order of different settings don't. A setting that's commented out is deleted.
 - A name that's repeated in a section is one setting, with a list of values in which order matters.
@@ -67,6 +63,8 @@
   recovery from a crash. Versions from before the checksum then take it for damaged.
 - Restoring an older copy of the file doesn't restore its defaults, so its differences count as edits.
 - If a crash left the file untouched, its draft is dropped, along with any change that was made to it.
+- A crash is recovered from before new defaults are refused as empty, since that decides which defaults
+  are remembered.
 - An upgrade is refused while a program has the file open for writing, where Linux can tell.
 - Runs on the same file wait for each other. Other hard links to the file keep its old contents.
 - A state folder is refused unless it belongs to root, the user or the file's owner. If it's open to
