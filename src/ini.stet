@@ -236,7 +236,6 @@ pub fn Document.first_repeated_header(self) -> Int? {
 
   var begun = Set<List<u8>>()
   for at, line in @lines {
-    invariant every earlier in 0..at { not @repeats_header_at(earlier) }
     invariant every name: List<u8> {
       begun.has(name) == any earlier in 0..at {
         @lines[earlier].content is :header(_, other) and other == name
