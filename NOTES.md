@@ -1,7 +1,12 @@
 # Notes
 
 ## Open questions about the spec
-None.
+- In a refresh, does my comment end its section if only lines that go are below it? It's taken not to,
+  since it doesn't in my file. So it goes above the next landmark, which may be the next header. If the
+  package dropped its section, that header still stays, and may have nothing under it.
+- Where does a refresh put an extra when a rename separates it from the previous landmark? It has to
+  stay in its section to keep its value. If the landmark moved to an earlier section, the one before it
+  is used. If it moved to a later one, or the extra itself moved, the extra goes at its section's end.
 
 ## Rules that must always hold
 1. A value that I changed or added is never replaced or dropped unless I say so, even if another tool
@@ -9,10 +14,16 @@ None.
 2. A setting that I deleted stays deleted.
 3. A setting that I never touched takes the new default, even under a new name.
 4. While any conflict is unsettled, my file stays exactly as it was.
-5. None of my comments is lost.
+5. None of my comments is lost. In a refresh, mine are those that neither the remembered nor the new
+   defaults have. Otherwise they're all that my file has.
 6. My file and the remembered defaults advance together. After a kill or a power cut both are old or
    both are new, even if I edit the file before the next upgrade.
 7. A refused run leaves my file and its remembered defaults as they were.
+8. A refresh gives the same values and remembered edits as a plain upgrade.
+9. A file that equals its remembered defaults, with no remembered edits, is refreshed to the new
+   defaults byte for byte, unless it's refused for repeating a header.
+10. A preview shows exactly what the upgrade would write, and changes neither my file, its remembered
+    defaults nor my answers. Like any run, it first recovers from a crash.
 
 These limits on them are accepted:
 - On a disk that can't swap files, such as NFS, an edit that's saved in the last instant is lost with
@@ -43,16 +54,30 @@ These limits on them are accepted:
   Anywhere else a quote that's never closed takes the rest of the line, as `"C:\dir\" # why` does.
 - A value that ends in a backslash is refused, since it may go on to the next line. One that's already
   in the remembered defaults is read as it stands.
-- A new setting goes at the end of its section, with the comments above it in the defaults. A missing
-  section is added at the end of the file, even if the administrator had removed it.
-- Comments and headers in the live file are never updated or removed, even if their setting is.
+- Without `--refresh`, a new setting goes at the end of its section, with the comments above it in the
+  defaults. A missing section is added at the end of the file, even if the administrator had removed it.
+- Without `--refresh`, comments and headers are never updated or removed, even if their setting is.
 - When a repeated setting takes a new list, each comment stays on its line, and not with its value.
 - A setting that's renamed into another section takes the comments directly above it along.
+- In a refresh:
+  - The comments that open my file are its first unbroken run of comment lines, the package's included,
+    with only blank lines above. The blank line below them isn't kept.
+  - A comment directly above a header is under the previous header, but is in neither section. Nor is one
+    that a renamed setting takes along. So those don't keep a section that the package dropped.
+  - My lines end as the first line of the new defaults does.
+  - A trailing comment that the value would swallow, mine or the package's, goes on the line above.
+  - A blank line that's already there counts as the one before a section that the defaults lack, or as
+    one above the lines that end a section. No blank line is added for a section that opens the file.
+  - A section that only a rename names comes after my own.
+  - A header counts as removed if the remembered defaults have it and my file doesn't. That includes a
+    section with no settings that came in a plain upgrade, which adds no such header.
+  - A repeated header in my file is refused before any conflict is listed.
 - If renames fold several settings into one, and any of them was edited, that's a conflict unless all
   were deleted. `keep` keeps every line, under the new name. A deleted setting counts as one of them,
   even after the package has dropped it. Changing an old name to its final one by hand is no fold.
 - An answer counts only while the three values that it was given for stay the same.
-- What an upgrade prints has names but no values, since values may be secrets.
+- What an upgrade prints has names but no values, since values may be secrets. A preview prints the
+  file's own bytes, with its values and any control characters.
 - If a finished upgrade's report can't be printed, the run exits with 2, and the upgrade stands. A
   blocked one still exits with 1, unless a closed pipe ends it by SIGPIPE.
 - A file's name can have up to 237 bytes, since the names beside it are longer.
