@@ -21,6 +21,7 @@ type Command =
 
 data Upgrade {
   renames: cli.File?,  // the settings that have new names, as lines of `old -> new`
+  preview: Bool,       // print the file as the upgrade would leave it, and change nothing
 }
 
 Options is cli.Cli { command as "COMMAND" }
@@ -151,8 +152,8 @@ fn read_answers(state: Store) -> conflicts.Answers {
   }
 }
 
-// Returns the plan that was followed, and where any conflicts are listed.
-fn upgrade_file(file: cli.File, release: Release) -> (upgrade.Plan, Text) {
+// Returns the plan, and where any conflicts are listed. A preview doesn't follow the plan.
+fn upgrade_file(file: cli.File, release: Release, options: Upgrade) -> (upgrade.Plan, Text) {
   store.with_store(file.path(), (state, baseline) => {
     seen = state.read_live()
     previous = Previous {
@@ -167,6 +168,8 @@ fn upgrade_file(file: cli.File, release: Release) -> (upgrade.Plan, Text) {
     }
 
     plan = upgrade.plan(previous, release, parse(file.text(), seen), read_answers(state))
+    if options.preview { return (plan, state.conflicts_path()) }
+
     match plan {
       :ready(merged) => {
         next = Baseline { defaults: release.defaults.bytes(), hidden_edits: merged.hidden_edits }
@@ -180,16 +183,28 @@ fn upgrade_file(file: cli.File, release: Release) -> (upgrade.Plan, Text) {
   })
 }
 
-fn report(plan: upgrade.Plan, conflicts_path: Str) -> u8 {
+fn report(plan: upgrade.Plan, conflicts_path: Str, is_preview: Bool) -> u8 {
   match plan {
     :ready(merged) => {
       // Unlike a print, this fails if the output is lost, so the exit code is ours to choose.
-      io.write_stdout(merged.changes.map(change => "{describe(change)}\n").join(""))
+      if is_preview {
+        io.write_stdout(merged.bytes)
+      } else {
+        io.write_stdout(merged.changes.map(change => "{describe(change)}\n").join(""))
+      }
+
       exit_done
     }
     :blocked(questions) => {
       for question in questions {
         if question.is_unsettled() { Console.print("conflict in {shown(question.setting.name)}") }
+      }
+
+      if is_preview {
+        return io.report(
+          exit_conflicts,
+          "upconf: nothing was changed; run this without --preview to list the conflicts to settle",
+        )
       }
 
       path = system.unquoted_line(conflicts_path)
@@ -205,8 +220,8 @@ fn run(command: Command) -> u8 {
   match command {
     :init(file, defaults) => store.track(file.path(), read_defaults(defaults, file).bytes())
     :upgrade(file, defaults, options) => {
-      (plan, conflicts_path) = upgrade_file(file, read_release(defaults, options, file))
-      return report(plan, conflicts_path)
+      (plan, conflicts_path) = upgrade_file(file, read_release(defaults, options, file), options)
+      return report(plan, conflicts_path, options.preview)
     }
     :defaults(file) =>
       io.write_stdout(store.with_store(file.path(), (_, baseline) => baseline.defaults))

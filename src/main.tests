@@ -354,3 +354,52 @@ test "a file of colors and channels comes through bad defaults and good ones" wi
     expect run_command("init net twice") == refusal("twice:5: {repeated_header}")
   })
 }
+
+// Runs the command, and expects it to leave the file, the record and my answers as they were.
+fn run_harmless(command: Str) -> CommandResult {
+  paths = ["app", ".app.upconf/record", list_path]
+  before = paths.map(path => scenarios.read_file_bytes(path))
+  result = run_command(command)
+  expect paths.map(path => scenarios.read_file_bytes(path)) == before
+  result
+}
+
+test "a preview prints the file in place of the report" with scenarios {
+  with_tracked_file(() => {
+    expect run_harmless("upgrade app v2 --preview") == CommandResult { stdout: upgraded }
+    expect run_harmless("upgrade app v1 --preview") == CommandResult { stdout: edited }
+  })
+}
+
+fn preview_blocked_by(stdout: Str) -> CommandResult {
+  stderr =
+    "upconf: nothing was changed; run this without --preview to list the conflicts to settle\n"
+  CommandResult { exit_code: 1, stdout, stderr }
+}
+
+test "a preview writes no list of conflicts, and doesn't use up my answers" with scenarios {
+  with_tracked_file(() => {
+    write_file("v3", "port = 8080\n")
+    write_file("v4", "port = 9090\n")
+    expect run_harmless("upgrade app v3 --preview") == preview_blocked_by("conflict in port\n")
+    expect run_command("upgrade app v3") == blocked_by("conflict in port\n")
+    answer("take", "port")
+    expect run_harmless("upgrade app v4 --preview") == preview_blocked_by("conflict in port\n")
+    expect run_harmless("upgrade app v3 --preview")
+      == CommandResult { stdout: "# ours\nport = 8080\n" }
+    expect run_command("upgrade app v3").exit_code == 0
+    expect read_file("app") == "# ours\nport = 8080\n"
+  })
+}
+
+test "a preview is refused as the upgrade would be" with scenarios {
+  with_tracked_file(() => {
+    write_file("next", each("", "[web\n", two_routes))
+    result = run_harmless("upgrade app next --preview")
+    expect result.exit_code == 2 and result == run_command("upgrade app next")
+  })
+}
+
+test "a preview during an upgrade sees all of it or none" with scenarios {
+  with_tracked_file(() => check_concurrent("upgrade app v2", "upgrade app v1 --preview"))
+}

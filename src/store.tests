@@ -265,6 +265,18 @@ test "whatever fails, the remembered edits advance with the file" with scenarios
   })
 }
 
+test "a preview after a crash shows what the rerun writes" with scenarios {
+  with_answered_file(true, () => {
+    _ = simulate(() => run_command(busy_upgrade))
+    before = live()
+    expect run_command("{busy_upgrade} --preview") == CommandResult { stdout: at_busy_new }
+    expect (live(), remembered())
+      == (before, if before == at_busy_old { busy_old } else { busy_new })
+    expect run_command(busy_upgrade).exit_code == 0
+    expect live() == at_busy_new
+  })
+}
+
 test "an answer that a crash left behind doesn't give up a later edit" with scenarios {
   with_answered_file(each(true, false), () => {
     _ = simulate(() => run_command(busy_upgrade))
