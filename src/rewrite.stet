@@ -1,5 +1,6 @@
 // Changes some settings of a document, and keeps all of its comments and its other lines.
 import ./ini { Content, Document, Entry, Line, Name }
+import ./outline { comments_start }
 import ./renames { Renames }
 
 // The lines to add to each section.
@@ -85,11 +86,6 @@ fn entries_by_name(document: Document) -> Map<Name, List<Entry>> {
 fn comment_text(line: Line) -> List<u8>? {
   :comment(text) = line.content else return none
   text
-}
-
-// Returns where the comments directly above a line begin.
-fn comments_start(lines: [Line], at: Int) -> Int {
-  (lines[..at].find_last_where(line => line.content is not :comment(_)) else -1) + 1
 }
 
 // Returns an entry's trailing comment as a line of its own, if it has one.
