@@ -283,14 +283,35 @@ pub fn Document.settings(self) -> Settings {
   settings
 }
 
-// Returns the comment that is this line or ends it, without the spaces around it. It may be empty.
-fn Line.comment(self) -> [u8] {
+// The section with no name needs no header, so every file has it.
+pub fn Document.section_names(self) -> Set<List<u8>> {
+  var names = Set<List<u8>>()
+  names.add([])
+  for line in @lines {
+    if line.content is :header(_, name) { names.add(name) }
+  }
+
+  names
+}
+
+// Returns the comment that is this line or ends it, with the spaces around it.
+pub fn Line.tail(self) -> [u8] {
   match @content {
     :blank(_) => []
-    :comment(text) => text.trim()
-    :header(text, _) => (text.cut(']').1 else []).trim()
-    :entry(entry) => entry.tail.trim()
+    :comment(text) => text
+    :header(text, _) => text.cut(']').1 else []
+    :entry(entry) => entry.tail
   }
+}
+
+// Returns that comment without the spaces around it. It may be empty.
+pub fn Line.comment(self) -> [u8] { @tail().trim() }
+
+pub fn Document.comments(self) -> Set<List<u8>> {
+  var comments = Set<List<u8>>()
+  for line in @lines { comments.add(line.comment()) }
+
+  comments
 }
 
 // Whether this has every comment of `other`, as many times as that has it.
