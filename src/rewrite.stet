@@ -94,17 +94,17 @@ fn trailing_comment(entry: Entry) -> List<Content> {
   if comment.is_empty() { [] } else { [:comment(concat([entry.indent, comment]))] }
 }
 
-fn with_value(entry: Entry, value: [u8]) -> List<Content> {
-  if value == entry.value { return [:entry(entry)] }
+pub fn with_value(entry: Entry, value: [u8]) -> List<Content> {
   var changed = Entry { ..entry, value }
-  if entry.value.is_empty() and entry.equals.starts_with(" ") { changed.equals.push(' ') }
+  is_filled_in = entry.value.is_empty() and not value.is_empty()
+  if is_filled_in and entry.equals.starts_with(" ") { changed.equals.push(' ') }
   if ini.value_in(concat([value, entry.tail])) == value { return [:entry(changed)] }
 
   // This value would swallow the comment, as one with an open quote does.
   trailing_comment(entry) + [:entry(Entry { ..changed, tail: [] })]
 }
 
-fn usual_ending(document: Document) -> Str {
+pub fn usual_ending(document: Document) -> Str {
   if document.lines.first() is some(line) and line.ending == "\r\n".bytes { "\r\n" } else { "\n" }
 }
 
