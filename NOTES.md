@@ -60,8 +60,8 @@ These limits on them are accepted:
 - When a repeated setting takes a new list, each comment stays on its line, and not with its value.
 - A setting that's renamed into another section takes the comments directly above it along.
 - In a refresh:
-  - The comments that open my file are its first unbroken run of comment lines, the package's included,
-    with only blank lines above. The blank line below them isn't kept.
+  - The comments that open my file are an unbroken run of my own, with only blank lines above. They still
+    open it if a package comment comes between them and a setting. A blank line below them isn't kept.
   - A comment directly above a header is under the previous header, but is in neither section. Nor is one
     that a renamed setting takes along. So those don't keep a section that the package dropped.
   - My lines end as the first line of the new defaults does.

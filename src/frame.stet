@@ -65,3 +65,10 @@ pub fn Frame.add_section(edit self, header: Content, ending: [u8]) {
   @sections[name] = Section { name, start, body, end: body, stop: body }
   @rows.push([Line { content: header, ending }])
 }
+
+pub fn Frame.is_written(self, row: Int) -> Bool { not @rows[row].is_empty() }
+
+// Returns where the last section that's written stops.
+pub fn Frame.end(self) -> Int {
+  @sections.map((_, section) => section.stop).max() else panic("the first section always stays")
+}

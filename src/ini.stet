@@ -48,6 +48,13 @@ pub fn is_key(key: [u8]) -> Bool {
     or names_in(key) != key)
 }
 
+// Returns the key in a comment such as `## key = value`.
+pub fn commented_out_key(comment: [u8]) -> [u8]? {
+  start = try comment.find_where(byte => not (is_comment_mark(byte) or byte.is_space()))
+  (key, some(_)) = comment[start..].cut('=') else return none
+  key.trim_end()
+}
+
 // A byte above 127 is part of a letter such as é.
 fn is_word_byte(byte: u8) -> Bool { byte.is_letter() or byte.is_digit() or byte > 127 }
 

@@ -12,6 +12,15 @@ pub type Role =
   | extra(Entry, previous: Int?)  // under its new name, with my previous line of that setting
   | landmark(row: Int)
 
+pub fn Role.content(self) -> Content {
+  match self {
+    :blank(text) => :blank(text)
+    :comment(text) => :comment(text)
+    :extra(entry, _) => :entry(entry)
+    :gone | :landmark(_) => panic("this line of mine isn't one to write")
+  }
+}
+
 pub data Survey {
   roles: List<Role>,            // one for each of my lines
   moved: Set<Int>,              // the lines that a rename takes into another section
