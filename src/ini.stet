@@ -314,27 +314,38 @@ pub fn Line.tail(self) -> [u8] {
 // Returns that comment without the spaces around it. It may be empty.
 pub fn Line.comment(self) -> [u8] { @tail().trim() }
 
+pub spec fn Document.has_comment(self, text: List<u8>) -> Bool {
+  any line in @lines { line.comment() == text }
+}
+
 pub fn Document.comments(self) -> Set<List<u8>> {
+  claim every text: List<u8> { result.has(text) == @has_comment(text) }
+
   var comments = Set<List<u8>>()
   for line in @lines { comments.add(line.comment()) }
 
   comments
 }
 
-// Whether this has every comment of `other`, as many times as that has it.
-pub spec fn Document.has_comments_of(self, other: Document) -> Bool {
-  every text: List<u8> {
-    text.size == 0
-      or other.lines.count(line => line.comment() == text)
-        <= @lines.count(line => line.comment() == text)
-  }
+// Whether this has the comment as many times as `other` has it. An empty text is no comment.
+pub spec fn Document.has_comment_as_often(self, text: List<u8>, other: Document) -> Bool {
+  text.size == 0
+    or other.lines.count(line => line.comment() == text)
+      <= @lines.count(line => line.comment() == text)
 }
 
-pub fn Document.keeps_comments_of(self, other: Document) -> Bool {
-  claim result == @has_comments_of(other)
+pub fn Document.keeps_comments_of(
+  self,
+  other: Document,
+  apart_from: Set<List<u8>> = Set(),
+) -> Bool {
+  claim result
+    == every text: List<u8> { apart_from.has(text) or @has_comment_as_often(text, other) }
 
   kept = @comment_counts()
-  other.comment_counts().all((text, count) => text.is_empty() or count <= (kept.get(text) else 0))
+  other.comment_counts().all(
+    (text, count) => text.is_empty() or count <= (kept.get(text) else 0) or apart_from.has(text)
+  )
 }
 
 fn Document.comment_counts(self) -> Map<List<u8>, Int> {

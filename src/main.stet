@@ -21,6 +21,7 @@ type Command =
 
 data Upgrade {
   renames: cli.File?,  // the settings that have new names, as lines of `old -> new`
+  refresh: Bool,       // bring in the package's new comments and layout
   preview: Bool,       // print the file as the upgrade would leave it, and change nothing
 }
 
@@ -103,6 +104,13 @@ fn parse(name: Str, bytes: [u8], allows_backslash: Bool = false) -> ini.Document
   }
 }
 
+fn refuse_repeated_header(name: Str, document: ini.Document) {
+  if document.first_repeated_header() is some(number) {
+    reason = "this section already has a header, and repeated blocks can't be merged"
+    fail Refusal.bad_line(name, number, reason)
+  }
+}
+
 fn read_defaults(defaults: cli.File, file: cli.File) -> ini.Document {
   claim if succeeds {
     any io.read(path, _) returned contents { path == defaults.path() and result.text() == contents }
@@ -112,11 +120,7 @@ fn read_defaults(defaults: cli.File, file: cli.File) -> ini.Document {
   if io.is_same_file(defaults.path(), file.path()) { fail Refusal.own_defaults(file.text()) }
 
   document = parse(defaults.text(), io.read(defaults.path()))
-  if document.first_repeated_header() is some(number) {
-    reason = "this section already has a header, and repeated blocks can't be merged"
-    fail Refusal.bad_line(defaults.text(), number, reason)
-  }
-
+  refuse_repeated_header(defaults.text(), document)
   document
 }
 
@@ -167,7 +171,10 @@ fn upgrade_file(file: cli.File, release: Release, options: Upgrade) -> (upgrade.
       fail Refusal.empty_defaults
     }
 
-    plan = upgrade.plan(previous, release, parse(file.text(), seen), read_answers(state))
+    local = parse(file.text(), seen)
+    if options.refresh { refuse_repeated_header(file.text(), local) }
+    layout: upgrade.Layout = if options.refresh { :refreshed } else { :mine }
+    plan = upgrade.plan(previous, release, local, read_answers(state), layout)
     if options.preview { return (plan, state.conflicts_path()) }
 
     match plan {

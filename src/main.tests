@@ -403,3 +403,26 @@ test "a preview is refused as the upgrade would be" with scenarios {
 test "a preview during an upgrade sees all of it or none" with scenarios {
   with_tracked_file(() => check_concurrent("upgrade app v2", "upgrade app v1 --preview"))
 }
+
+test "a refresh refuses a header that my file repeats, even if there's a conflict" with scenarios {
+  with_tracked_file(() => {
+    write_file(
+      "app",
+      "workers = {each(2, 3)}\n[web]\n[Route]\nGateway=a\n[Route]\nGateway=b\n[web]\n",
+    )
+    expect run_harmless("upgrade app v2 --refresh{each("", " --preview")}")
+      == refusal("app:5: {repeated_header}")
+  })
+}
+
+test "a refresh waits for my answers, and then follows them" with scenarios {
+  with_tracked_file(() => {
+    now = "# default is 8080\nport=8080\n"
+    expect upgrade_to(now, " --refresh") == blocked_by("conflict in port\n")
+    expect_state(edited, v1)
+    answer("keep", "port")
+    expect upgrade_to(now, " --refresh")
+      == CommandResult { stdout: "kept your value of port\nremoved workers\n" }
+    expect_state("# default is 8080\n# ours\nport=81\n", now)
+  })
+}

@@ -13,12 +13,13 @@ pub proof fn my_value_survives(
   release: Release,
   local: Document,
   answers: Answers,
+  layout: Layout,
   name: Name,
   value: List<u8>,
 ) {
   require local.values(name).has(value)
   require local.values(name) != previous.defaults.values(name) or previous.hidden_edits.has(name)
-  claim if plan(previous, release, local, answers) returns :ready(merged) {
+  claim if plan(previous, release, local, answers, layout) returns :ready(merged) {
     new_name = release.renames.follow(name)
     ini.parse(merged.bytes).values(new_name).has(value)
       or is_answered(lineup.compare(previous, release, local), answers, new_name, :use_default)
@@ -34,11 +35,12 @@ pub proof fn my_deletion_stands(
   release: Release,
   local: Document,
   answers: Answers,
+  layout: Layout,
   name: Name,
 ) {
   require local.values(name).size == 0
   require previous.defaults.values(name).size > 0 or previous.hidden_edits.has(name)
-  claim if plan(previous, release, local, answers) returns :ready(merged) {
+  claim if plan(previous, release, local, answers, layout) returns :ready(merged) {
     new_name = release.renames.follow(name)
     settings = lineup.compare(previous, release, local)
     ini.parse(merged.bytes).values(new_name) == local.values(new_name)
@@ -50,7 +52,7 @@ pub proof fn my_deletion_stands(
   final_name = release.renames.follow(name)
   lineup.lone_name_keeps_its_values(local.lines, release.renames, final_name)
   prove lineup.is_mine(previous, release.renames, local, final_name)
-  if plan(previous, release, local, answers) returns :ready(_) {
+  if plan(previous, release, local, answers, layout) returns :ready(_) {
     if any other: Name {
       other != final_name
         and release.renames.follow(other) == final_name
@@ -80,10 +82,11 @@ pub proof fn untouched_file_follows_the_package(
   release: Release,
   local: Document,
   answers: Answers,
+  layout: Layout,
 ) {
   require previous.hidden_edits.size == 0
   require every name: Name { local.values(name) == previous.defaults.values(name) }
-  claim if plan(previous, release, local, answers) returns planned {
+  claim if plan(previous, release, local, answers, layout) returns planned {
     planned is :ready(merged) and merged.hidden_edits.size == 0 and every name: Name {
       ini.parse(merged.bytes).values(name) == release.defaults.values(name)
     }
@@ -91,7 +94,7 @@ pub proof fn untouched_file_follows_the_package(
 
   prove every name: Name { not lineup.is_mine(previous, release.renames, local, name) }
 
-  if plan(previous, release, local, answers) returns :ready(merged)
+  if plan(previous, release, local, answers, layout) returns :ready(merged)
       and merged.hidden_edits.size > 0 {
     prove not stays_mine(previous, release, local, answers, merged.hidden_edits[0])
   }

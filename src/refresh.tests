@@ -2,15 +2,13 @@ import ./conflicts { Answers }
 import ./renames
 import ./upgrade
 
-// Refreshes the file with the values that a plain upgrade gives it.
 fn outcome(was: Str, now: Str, local: Str, renamed: Str = "") -> Text {
   defaults = ini.parse(now)
   release = Release { defaults, renames: renames.parse(renamed, defaults.settings()) }
   previous = lineup.Previous { defaults: ini.parse(was) }
-  :ready(plain) =
-    upgrade.plan(previous, release, ini.parse(local), Answers()) else return "conflict"
-  decided = ini.parse(plain.bytes).settings()
-  refreshed(ini.parse(local), previous.defaults, release, decided).bytes().utf8_lossy()
+  plan = upgrade.plan(previous, release, ini.parse(local), Answers(), :refreshed)
+  :ready(merged) = plan else return "conflict"
+  merged.bytes.utf8_lossy()
 }
 
 test "the file takes the package's comments, order, spacing, line endings and byte order mark" {

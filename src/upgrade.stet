@@ -5,7 +5,11 @@ import ./conflicts { Answers }
 import ./ini { Document, Name, Values }
 import ./lineup { Previous, Release }
 import ./merge { Answer, Question, Setting }
+import ./refresh
 import ./rewrite
+
+// Whose comments, order and spacing the merged file has.
+pub type Layout = mine | refreshed
 
 pub type Action = added | updated | removed | kept | left_deleted | renamed(from: Name)
 
@@ -34,7 +38,29 @@ spec fn stays_mine(
     }
 }
 
-pub fn plan(previous: Previous, release: Release, local: Document, answers: Answers) -> Plan {
+// Whether the written file has each of my file's comments as many times as that has it. Only a
+// refresh may lose any, and only the package's.
+spec fn keeps_comments(
+  written: Document,
+  previous: Previous,
+  release: Release,
+  local: Document,
+  layout: Layout,
+) -> Bool {
+  every text: List<u8> {
+    written.has_comment_as_often(text, local)
+      or (layout is :refreshed
+        and (previous.defaults.has_comment(text) or release.defaults.has_comment(text)))
+  }
+}
+
+pub fn plan(
+  previous: Previous,
+  release: Release,
+  local: Document,
+  answers: Answers,
+  layout: Layout = :mine,
+) -> Plan {
   claim (result is :ready(_)) == (last merge.merge returned :merged(_))
   claim lineup.compare(previous, release, local) returns _
   claim (result is :blocked(_)) == any setting in lineup.compare(previous, release, local) {
@@ -62,13 +88,15 @@ pub fn plan(previous: Previous, release: Release, local: Document, answers: Answ
     }
   }
 
-  claim if result is :ready(merged) { ini.parse(merged.bytes).has_comments_of(local) }
+  claim if result is :ready(merged) {
+    keeps_comments(ini.parse(merged.bytes), previous, release, local, layout)
+  }
 
   settings = lineup.compare(previous, release, local)
   questions = settings.map(setting => Question { setting, answer: answers.about(setting) })
   :merged(values) = merge.merge(questions)
     else return :blocked(questions.filter(question => question.setting.is_conflict()))
-  merged = carry_out(questions, values, release, local)
+  merged = carry_out(questions, values, previous, release, local, layout)
   spec read_back = ini.parse(merged.bytes)
   prove every question in questions {
     question.keeps_local() == stays_mine(previous, release, local, answers, question.setting.name)
@@ -99,7 +127,14 @@ fn action(setting: Setting, merged: Values) -> Action? {
   }
 }
 
-fn carry_out(questions: [Question], values: [Values], release: Release, local: Document) -> Merged {
+fn carry_out(
+  questions: [Question],
+  values: [Values],
+  previous: Previous,
+  release: Release,
+  local: Document,
+  layout: Layout,
+) -> Merged {
   proved require values.size == questions.size
     and questions.all_distinct(question => question.setting.name)
   claim ini.parse(result.bytes) returns written
@@ -113,7 +148,7 @@ fn carry_out(questions: [Question], values: [Values], release: Release, local: D
       == (question.keeps_local() and values[at] == question.setting.new_default)
   }
 
-  claim ini.parse(result.bytes).has_comments_of(local)
+  claim keeps_comments(ini.parse(result.bytes), previous, release, local, layout)
   claim every name in result.hidden_edits {
     any question in questions { question.setting.name == name }
   }
@@ -152,12 +187,25 @@ fn carry_out(questions: [Question], values: [Values], release: Release, local: D
     }
   }
 
-  renamed = rewrite.with_renames(local, release.renames)
-  bytes = rewrite.with_defaults(renamed, release.defaults, replaced).bytes()
+  bytes = match layout {
+    :mine => {
+      renamed = rewrite.with_renames(local, release.renames)
+      rewrite.with_defaults(renamed, release.defaults, replaced).bytes()
+    }
+    :refreshed => refresh.refreshed(local, previous.defaults, release, decided).bytes()
+  }
+
+  replaceable = match layout {
+    :mine => Set<List<u8>>()
+    :refreshed => previous.defaults.comments().union(release.defaults.comments())
+  }
 
   // The rules are proved and the rewriting isn't, so no file is used until it has been read back.
   written = ini.parse(bytes) catch _ { panic("the merged file can't be read") }
   if written.settings() != decided { panic("the merged file doesn't have the decided values") }
-  if not written.keeps_comments_of(local) { panic("the merged file has lost a comment") }
+  if not written.keeps_comments_of(local, replaceable) {
+    panic("the merged file has lost a comment")
+  }
+
   Merged { bytes, changes, hidden_edits }
 }
