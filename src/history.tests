@@ -143,12 +143,21 @@ fn follow(start: [Item], versions: [Version]) {
     :ready(merged) = plan else continue
 
     model = model.upgraded(steps, now, version.answers)
-    previous = Previous { defaults, hidden_edits: merged.hidden_edits }
+    before = replace(edit previous, Previous { defaults, hidden_edits: merged.hidden_edits })
     for place in Place.all {
       expect values_in(merged.bytes, place.label) == values_at(model.file, place)
     }
 
     for comment in comments { expect merged.bytes.contains(comment) }
+
+    if ini.parse(text).first_repeated_header() is none {
+      answers = answered(asked, version.answers)
+      :ready(fresh) = upgrade.plan(before, release, ini.parse(text), answers, :refreshed)
+        else panic("the refresh was blocked")
+      expect ini.parse(fresh.bytes).settings() == ini.parse(merged.bytes).settings()
+      expect fresh.changes == merged.changes and fresh.hidden_edits == merged.hidden_edits
+      for comment in comments { expect fresh.bytes.contains(comment) }
+    }
 
     // A rerun, as after a crash, finds nothing to do and forgets nothing.
     :ready(again) = upgrade.plan(previous, release, ini.parse(merged.bytes), Answers())

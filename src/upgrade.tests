@@ -221,3 +221,40 @@ test "an odd file can be upgraded, and passes the read-back" (pairs: [(OddFile, 
     expect plan(Previous { defaults: file }, release, file, Answers()) is :ready(_)
   }
 }
+
+fn odd_document(file: OddFile) -> Document {
+  var lines = List<(Opening, Scraps)>()
+  for line in file {
+    if line.0 is not :s | :t or not lines.any(other => other.0 == line.0) { lines.push(line) }
+  }
+
+  ini.parse(odd_text(lines))
+}
+
+// Refreshes the file, and keeps my side of any conflict.
+fn refreshed(was: Document, release: Release, local: Document) -> List<u8> {
+  previous = Previous { defaults: was }
+  var answers = Answers()
+  if plan(previous, release, local, answers) is :blocked(listed) {
+    answers = conflicts.read_answers(conflicts.write(listed).replace("\n? ", "\nkeep "))
+  }
+
+  :ready(merged) = plan(previous, release, local, answers, :refreshed) else panic("blocked")
+  merged.bytes
+}
+
+test "a refresh of an odd file passes the read-back, and of an untouched one gives the defaults" (
+  triples: [(OddFile, OddFile, OddFile); 8],
+) {
+  renamed = each("", "a -> [t] b\n[s] a -> [s] b", "[s] a -> b\n[t] a -> b\n[t] b -> [u] b")
+  for (was, now, local) in triples {
+    release = Release {
+      defaults: odd_document(now),
+      renames: renames.parse(renamed, ini.Settings()),
+    }
+
+    file = odd_document(local)
+    expect ini.parse(refreshed(odd_document(was), release, file)).first_repeated_header() is none
+    expect refreshed(file, release, file) == release.defaults.bytes()
+  }
+}

@@ -28,7 +28,20 @@ code=0
 settings old 1 3 | cmp - app
 
 sed -i 's/^?/keep/' .app.upconf/conflicts
-"$PROGRAM" upgrade app v2 --renames renames > out
 settings new 2 3 > expected
+"$PROGRAM" upgrade app v2 --renames renames --refresh --preview > out
+cmp out expected
+"$PROGRAM" upgrade app v2 --renames renames --preview > preview
+"$PROGRAM" upgrade app v2 --renames renames > out
+cmp preview app
 grep -v -e '^\[old' -e '^$' app | cmp - expected
 "$PROGRAM" defaults app | cmp - v2
+
+# In this refresh, each of 100,000 extras goes below the one before it.
+settings old 1 3 | grep -v '^\[' > extras
+echo 'last = 1' > v1
+printf '# new\nlast = 2\n' > v2
+cat extras v1 > chain
+"$PROGRAM" init chain v1
+"$PROGRAM" upgrade chain v2 --refresh > out
+cat extras v2 | cmp - chain

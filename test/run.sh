@@ -47,6 +47,14 @@ printf '# caf\351\n' >> etc/app.conf
 cat v3 | expect_exit 0 upgrade "$PWD/etc/app.conf" /dev/stdin
 printf '# ours\nport = 81\nworkers = 8\n# caf\351\n' | cmp - etc/app.conf
 
+# A preview prints the file's own bytes, and one that can't be printed is trouble.
+expect_exit 0 upgrade etc/app.conf v3 --preview
+cmp out etc/app.conf
+code=0
+"$PROGRAM" upgrade etc/app.conf v2 --refresh --preview > /dev/full 2> err || code=$?
+[ "$code" = 2 ] || { echo "lost preview: expected exit 2, got $code"; exit 1; }
+cmp out etc/app.conf
+
 # A pipe whose writer failed is refused.
 cp etc/app.conf before
 false | expect_exit 2 upgrade etc/app.conf /dev/stdin
