@@ -46,6 +46,19 @@ claim before store.Store.advance(_, baseline, _, seen, _) {
     and previous.hidden_edits == baseline.hidden_edits
 }
 
+// So is every plan, so a preview shows the one that the upgrade would follow.
+claim before upgrade.plan(previous, _, local, answers, _) {
+  last store.Store.read_live returned live
+    and last store.Store.recover returned some(baseline)
+    and last read_answers returned given
+    and ini.parse(live) returns file
+    and ini.parse(baseline.defaults, allows_backslash: true) returns remembered
+    and local == file
+    and previous.defaults == remembered
+    and previous.hidden_edits == baseline.hidden_edits
+    and identical(answers, given)
+}
+
 // What's remembered with the new file is the defaults that were merged into it, as they were read,
 // and the plan's hidden edits.
 claim before store.Store.advance(_, _, next, _, _) {
@@ -69,6 +82,11 @@ claim before upgrade.plan(_, release, _, _) {
 
 claim before store.track {
   last read_defaults returned shipped and shipped.has_distinct_headers()
+}
+
+// In a refresh, that goes for my file too.
+claim before upgrade.plan(_, _, local, _, layout) {
+  layout is :mine or local.has_distinct_headers()
 }
 
 // Blank defaults are only merged after blank ones. Until there's a plan, my answers are left alone.
@@ -223,7 +241,35 @@ fn report(plan: upgrade.Plan, conflicts_path: Str, is_preview: Bool) -> u8 {
   }
 }
 
+spec fn asks_for_preview(command: Command) -> Bool {
+  command is :upgrade(_, _, options) and options.preview
+}
+
 fn run(command: Command) -> u8 {
+  // Whether or not it's a preview, the plan is for the release and the layout that were asked for.
+  claim before upgrade.plan(_, release, _, _, layout) {
+    command is :upgrade(_, _, asked)
+      and (layout is :refreshed) == asked.refresh
+      and last read_release returned shipped
+      and identical(release, shipped)
+  }
+
+  // A preview leaves my file, its remembered defaults and my answers alone.
+  claim if asks_for_preview(command) {
+    store.Store.advance never called
+      and store.track never called
+      and store.Store.save_conflicts never called
+      and store.Store.remove_conflicts never called
+  }
+
+  // It prints the bytes that the upgrade would write, and nothing else.
+  claim if succeeds and asks_for_preview(command) {
+    last upgrade.plan returned planned and match planned {
+      :ready(merged) => result == exit_done and io.printed() == merged.bytes
+      :blocked(_) => result == exit_conflicts
+    }
+  }
+
   match command {
     :init(file, defaults) => store.track(file.path(), read_defaults(defaults, file).bytes())
     :upgrade(file, defaults, options) => {

@@ -99,3 +99,22 @@ pub proof fn untouched_file_follows_the_package(
     prove not stays_mine(previous, release, local, answers, merged.hidden_edits[0])
   }
 }
+
+// A refresh goes through when a plain upgrade does, with the same values and remembered edits.
+pub proof fn refresh_decides_the_same(
+  previous: Previous,
+  release: Release,
+  local: Document,
+  answers: Answers,
+  name: Name,
+) {
+  claim if plan(previous, release, local, answers, :mine) returns plain
+      and plan(previous, release, local, answers, :refreshed) returns fresh {
+    match plain {
+      :blocked(_) => fresh is :blocked(_)
+      :ready(expected) => fresh is :ready(merged)
+        and ini.parse(merged.bytes).values(name) == ini.parse(expected.bytes).values(name)
+        and merged.hidden_edits.has(name) == expected.hidden_edits.has(name)
+    }
+  }
+}

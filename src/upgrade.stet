@@ -88,6 +88,15 @@ pub fn plan(
     }
   }
 
+  // Just those that it couldn't see in the files are remembered.
+  claim if result is :ready(merged) {
+    every name: Name {
+      if merged.hidden_edits.has(name) {
+        ini.parse(merged.bytes).values(name) == release.defaults.values(name)
+      }
+    }
+  }
+
   claim if result is :ready(merged) {
     keeps_comments(ini.parse(merged.bytes), previous, release, local, layout)
   }
