@@ -8,6 +8,10 @@ pub data Frame {
   sections: Map<List<u8>, Section>,  // those that are written, in order
 }
 
+pub spec fn has_lines(rows: [List<Line>], lines: [Line]) -> Bool {
+  rows.size == lines.size and every row, line in lines { rows[row] == [line] }
+}
+
 // Leaves out the sections in `removed`, unless they have a setting.
 pub fn of(
   defaults: Document,
@@ -15,6 +19,10 @@ pub fn of(
   remarks: Map<Int, List<u8>>,
   removed: Set<List<u8>>,
 ) -> Frame {
+  claim if ini.has_settings(defaults.lines, decided) and remarks.is_empty() and removed.is_empty() {
+    has_lines(result.rows, defaults.lines)
+  }
+
   var frame = Frame { rows: filled_rows(defaults.lines, decided, remarks), sections: Map() }
   with_settings = Set.of(decided.map((name, _) => name.section))
   for section in outline.sections(defaults.lines) {
@@ -29,12 +37,23 @@ pub fn of(
 }
 
 fn filled_rows(lines: [Line], decided: Settings, remarks: Map<Int, List<u8>>) -> List<List<Line>> {
+  claim if ini.has_settings(lines, decided) and remarks.is_empty() { has_lines(result, lines) }
+
   var rows = List<List<Line>>(), seen = Map<Name, Int>()
   for row, line in lines {
+    invariant every name: Name {
+      (seen.get(name) else 0) == ini.values_of(lines[..row], name).size
+    }
+
+    invariant if ini.has_settings(lines, decided) and remarks.is_empty() {
+      has_lines(rows, lines[..row])
+    }
+
     contents: List<Content> = match line.content {
       :entry(entry) => {
         position = seen.get(entry.name) else 0
         seen[entry.name] = position + 1
+        proof ini.earlier_values_come_first(lines, row + 1, entry.name)
         values = decided.get(entry.name) else []
         if position < values.size { filled(entry, values[position], remarks.get(row)) } else { [] }
       }

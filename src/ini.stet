@@ -143,6 +143,11 @@ spec fn text_of(has_byte_order_mark: Bool, lines: [Line]) -> [u8] {
 
 pub spec fn Document.text(self) -> [u8] { text_of(@has_byte_order_mark, @lines) }
 
+// Only the last line may have no ending.
+pub spec fn Document.has_line_endings(self) -> Bool {
+  every at in 0..@lines.size - 1 { @lines[at].ending.size > 0 }
+}
+
 fn parse_entry(text: [u8], section: [u8]) -> Entry {
   claim if succeeds { result.text() == text }
 
@@ -176,11 +181,15 @@ fn parse_content(text: [u8], section: [u8]) -> Content {
 
 pub fn parse(bytes: [u8], allows_backslash: Bool = false) -> Document {
   claim if succeeds { result.text() == bytes }
+  claim if succeeds { result.has_line_endings() }
 
   var rest = bytes.strip_prefix(byte_order_mark) else bytes
   var lines = List<Line>(), section = List<u8>()
   while not rest.is_empty() {
     invariant text_of(bytes.starts_with(byte_order_mark), lines) + rest == bytes
+    invariant every at, line in lines {
+      line.ending.size > 0 or (at == lines.size - 1 and rest.size == 0)
+    }
 
     whole = rest.first_items(rest.find_or_end('\n') + 1)
     text = whole.strip_suffix("\r\n") else whole.strip_suffix("\n") else whole
@@ -270,6 +279,19 @@ pub spec fn values_of(lines: [Line], name: Name) -> [List<u8>] {
   }
 }
 
+pub proof fn earlier_values_come_first(lines: [Line], end: Int, name: Name) {
+  require 0 <= end <= lines.size
+  claim values_of(lines[..end], name).is_prefix_of(values_of(lines, name))
+
+  if end < lines.size {
+    earlier_values_come_first(lines[..lines.size - 1], end, name)
+  }
+}
+
+pub spec fn has_settings(lines: [Line], settings: Settings) -> Bool {
+  every name: Name { (settings.get(name) else []) == values_of(lines, name) }
+}
+
 pub fn Document.settings(self) -> Settings {
   claim every name: Name { (result.get(name) else []) == @values(name) }
   claim every name: Name { result.has(name) == (@values(name).size > 0) }
@@ -291,7 +313,13 @@ pub fn Document.settings(self) -> Settings {
 }
 
 // The section with no name needs no header, so every file has it.
+pub spec fn has_section(lines: [Line], name: List<u8>) -> Bool {
+  name.size == 0 or any line in lines { line.content is :header(_, other) and other == name }
+}
+
 pub fn Document.section_names(self) -> Set<List<u8>> {
+  claim every name: List<u8> { result.has(name) == has_section(@lines, name) }
+
   var names = Set<List<u8>>()
   names.add([])
   for line in @lines {

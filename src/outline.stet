@@ -12,6 +12,8 @@ pub data Section {
 
 // The first section is always the one with no name and no header, which may have no lines.
 pub fn sections(lines: [Line]) -> List<Section> {
+  claim every section in result { ini.has_section(lines, section.name) }
+
   var found = List<Section>(), name = List<u8>(), start = 0, body = 0
   for at, line in lines {
     :header(_, next_name) = line.content else continue

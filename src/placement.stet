@@ -2,7 +2,7 @@
 import ./frame { Frame }
 import ./ini { Line, Name }
 import ./outline { Section }
-import ./survey { Role, Survey }
+import ./survey { Role, Survey, has_nothing_to_place }
 
 // A gap has the number of the row that follows it. Its spots are written in this order.
 pub type Spot =
@@ -17,9 +17,18 @@ data Placer { mine: read Survey, theirs: read Frame, spots: List<Spot?> }
 
 // Returns the lines of my file that go in each spot, in my order. The first rule that fits wins.
 pub fn place(local: [Line], defaults: [Line], mine: Survey, theirs: Frame) -> Map<Spot, List<Int>> {
+  claim if has_nothing_to_place(mine.roles) { result.is_empty() }
+
   var placer = Placer { mine, theirs, spots: List.filled(local.size, none) }
   placer.place_opening(local)
-  for section in outline.sections(local) { placer.place_ending(section) }
+  for section in outline.sections(local) {
+    invariant identical(placer.mine, mine)
+    invariant if has_nothing_to_place(mine.roles) {
+      every spot in placer.spots { spot is none }
+    }
+
+    placer.place_ending(section)
+  }
 
   placer.place_comments()
   placer.place_extras(local, commented_out_rows(defaults))
@@ -34,6 +43,8 @@ pub fn place(local: [Line], defaults: [Line], mine: Survey, theirs: Frame) -> Ma
 
 // Comments that open my file still open it, unless they're directly above a setting or a header.
 fn Placer.place_opening(edit self, local: [Line]) {
+  claim if has_nothing_to_place(@mine.roles) { @spots == old @spots }
+
   first = local.find_where(line => line.content is not :blank(_)) else return
   var end = first
   while end < local.size and local[end].content is :comment(_) and @mine.roles[end] is :comment(_) {
@@ -46,8 +57,12 @@ fn Placer.place_opening(edit self, local: [Line]) {
 
 // Comments and extras that end a section still end it, with the blank lines above and among them.
 fn Placer.place_ending(edit self, section: Section) {
+  claim if has_nothing_to_place(@mine.roles) { @spots == old @spots }
+
   var is_above_mine = false
   for at in reverse section.body..section.end {
+    invariant if has_nothing_to_place(@mine.roles) { @spots == old @spots and not is_above_mine }
+
     if @spots[at] is not none or @mine.roles[at] is :gone | :landmark(_) { return }
     if @mine.moved.has(at) { continue }
     if @mine.roles[at] is not :blank(_) { is_above_mine = true }
@@ -57,6 +72,8 @@ fn Placer.place_ending(edit self, section: Section) {
 
 // A comment goes directly above the next landmark, or else at the file's end.
 fn Placer.place_comments(edit self) {
+  claim if has_nothing_to_place(@mine.roles) { @spots == old @spots }
+
   var next = Spot.ending(@theirs.end())
   for at in reverse 0..@spots.size {
     match @mine.roles[at] {
@@ -71,6 +88,8 @@ fn Placer.place_comments(edit self) {
 // An extra goes below its setting's previous line, or else where the package shows it commented
 // out, or else below the previous landmark.
 fn Placer.place_extras(edit self, local: [Line], commented_out: Map<Name, Int>) {
+  claim if has_nothing_to_place(@mine.roles) { @spots == old @spots }
+
   // These are the last landmark under this header, and the last that no rename took up out of it.
   var landmark: Int? = none, landmark_not_above: Int? = none, body = 0
   for at, line in local {

@@ -118,3 +118,17 @@ pub proof fn refresh_decides_the_same(
     }
   }
 }
+
+// A file that equals its remembered defaults, with no remembered edits, is refreshed to the new
+// defaults byte for byte.
+pub proof fn untouched_file_becomes_the_defaults(
+  local: Document,
+  release: Release,
+  answers: Answers,
+  shipped: List<u8>,
+) {
+  require ini.parse(shipped) returns defaults and defaults == release.defaults
+  claim if plan(Previous { defaults: local }, release, local, answers, :refreshed) returns planned {
+    planned is :ready(merged) and merged.bytes == shipped
+  }
+}

@@ -14,17 +14,28 @@ pub fn refreshed(
   release: Release,
   decided: Settings,
 ) -> Document {
+  spec is_untouched = local == remembered
+    and ini.has_settings(release.defaults.lines, decided)
+    and release.defaults.has_line_endings()
+  claim if is_untouched { result == release.defaults }
+
   defaults = release.defaults
   mine = survey.of(local, remembered, release, decided)
   removed = remembered.section_names().difference(local.section_names())
   var theirs = frame.of(defaults, decided, mine.remarks, removed)
   ending = rewrite.usual_ending(defaults).bytes
-  for header in mine.own_headers { theirs.add_section(header, ending) }
+  for header in mine.own_headers {
+    invariant if is_untouched { frame.has_lines(theirs.rows, defaults.lines) }
+
+    theirs.add_section(header, ending)
+  }
 
   placed = placement.place(local.lines, defaults.lines, mine, theirs)
   var out = Writer { lines: [], ending, roles: mine.roles, placed }
   out.add_mine(:opening)
   for row, lines in theirs.rows {
+    invariant if is_untouched { out.placed.is_empty() and out.lines == defaults.lines[..row] }
+
     out.fill_gap(row)
     if row >= defaults.lines.size { out.set_apart() }
     out.add_mine(:above_row(row))
@@ -67,6 +78,8 @@ fn Writer.fill_gap(edit self, gap: Int) {
 // Adds my lines for this spot, each with those that go above and below it. A run of extras hangs
 // one from another, and may be too long for recursion.
 fn Writer.add_mine(edit self, spot: Spot, skipped: Int = 0) {
+  claim if (old @placed).is_empty() { identical(self, old self) }
+
   mine = @placed.get(spot) else return
   var waiting = mine[skipped..].reversed()
   while waiting.pop() is some(at) {

@@ -28,8 +28,22 @@ pub data Survey {
   own_headers: List<Content>,   // the rows that follow the new defaults
 }
 
+pub spec fn has_nothing_to_place(roles: [Role]) -> Bool {
+  every role in roles { role is :gone | :blank(_) | :landmark(_) }
+}
+
+spec fn has_only_stock_comments(lines: [Line], stock: Set<List<u8>>) -> Bool {
+  every line in lines { stock.has(line.comment()) }
+}
+
 // `decided` has the merged values. Neither `local` nor the new defaults may repeat a header.
 pub fn of(local: Document, remembered: Document, release: Release, decided: Settings) -> Survey {
+  claim if local == remembered and ini.has_settings(release.defaults.lines, decided) {
+    has_nothing_to_place(result.roles)
+      and result.remarks.is_empty()
+      and result.own_headers.is_empty()
+  }
+
   stock = remembered.comments().union(release.defaults.comments())
   var survey = Survey {
     roles: roles_without_settings(local.lines, release.defaults.lines, stock),
@@ -50,6 +64,8 @@ fn has_my_comment(line: Line, stock: Set<List<u8>>) -> Bool {
 
 // Returns the roles as they'd be if every setting went, and so did each header that has no row yet.
 fn roles_without_settings(lines: [Line], defaults: [Line], stock: Set<List<u8>>) -> List<Role> {
+  claim if has_only_stock_comments(lines, stock) { has_nothing_to_place(result) }
+
   rows = rows_by_sign(defaults)
   var roles = List<Role>(), section = List<u8>()
   for line in lines {
@@ -91,7 +107,24 @@ fn landmark_if_unique(rows: Map<Sign, List<Int>>, sign: Sign) -> Role {
   if rows.get(sign) is some([row]) { :landmark(row) } else { :gone }
 }
 
-// Returns the lines of each setting after renames, in the order of its values. As in any upgrade,
+fn rows_by_name(defaults: [Line]) -> Map<Name, List<Int>> {
+  claim every name: Name {
+    (result.get(name) else []).size == ini.values_of(defaults, name).size
+  }
+
+  var rows = Map<Name, List<Int>>()
+  for row, line in defaults {
+    invariant every name: Name {
+      (rows.get(name) else []).size == ini.values_of(defaults[..row], name).size
+    }
+
+    if line.content is :entry(entry) { rows.get_or_insert(entry.name, []).push(row) }
+  }
+
+  rows
+}
+
+// Returns my lines of each setting after renames, in the order of its values. As in any upgrade,
 // those from other sections come last.
 fn lines_by_name(lines: [Line], declared: Renames) -> Map<Name, List<Int>> {
   var found = Map<Name, List<Int>>()
@@ -110,7 +143,11 @@ fn lines_by_name(lines: [Line], declared: Renames) -> Map<Name, List<Int>> {
 
 // A setting keeps as many of my lines as it has values. Those beyond the package's are extras.
 fn Survey.keep_settings(edit self, lines: [Line], release: Release, decided: Settings) {
-  package_rows = lines_by_name(release.defaults.lines, Renames())
+  claim if has_nothing_to_place(old @roles) and ini.has_settings(release.defaults.lines, decided) {
+    has_nothing_to_place(@roles)
+  }
+
+  package_rows = rows_by_name(release.defaults.lines)
   for name, mine in lines_by_name(lines, release.renames) {
     rows = package_rows.get(name) else []
     for position, at in mine.first_items((decided.get(name) else []).size) {
@@ -129,6 +166,8 @@ fn Survey.keep_settings(edit self, lines: [Line], release: Release, decided: Set
 }
 
 fn Survey.keep_remarks(edit self, lines: [Line], stock: Set<List<u8>>) {
+  claim if has_only_stock_comments(lines, stock) { identical(self, old self) }
+
   for at, line in lines {
     if @roles[at] is :landmark(row) and has_my_comment(line, stock) { @remarks[row] = line.tail() }
   }
@@ -142,6 +181,12 @@ fn Survey.keep_own_sections(
   defaults: Document,
   stock: Set<List<u8>>,
 ) {
+  claim if local == remembered
+      and has_only_stock_comments(local.lines, stock)
+      and has_nothing_to_place(old @roles) {
+    identical(self, old self)
+  }
+
   (was, now) = (remembered.section_names(), defaults.section_names())
   with_extras = Set.of(@roles.filter_map(role => section_of_extra(role)))
   for section in outline.sections(local.lines) {

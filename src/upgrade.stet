@@ -54,6 +54,16 @@ spec fn keeps_comments(
   }
 }
 
+// Whether this refreshes a file that equals its remembered defaults.
+spec fn is_bare_refresh(
+  previous: Previous,
+  release: Release,
+  local: Document,
+  layout: Layout,
+) -> Bool {
+  layout is :refreshed and local == previous.defaults and release.defaults.has_line_endings()
+}
+
 pub fn plan(
   previous: Previous,
   release: Release,
@@ -99,6 +109,12 @@ pub fn plan(
 
   claim if result is :ready(merged) {
     keeps_comments(ini.parse(merged.bytes), previous, release, local, layout)
+  }
+
+  claim if result is :ready(merged)
+      and is_bare_refresh(previous, release, local, layout)
+      and previous.hidden_edits.size == 0 {
+    merged.bytes == release.defaults.text()
   }
 
   settings = lineup.compare(previous, release, local)
@@ -160,6 +176,12 @@ fn carry_out(
   claim keeps_comments(ini.parse(result.bytes), previous, release, local, layout)
   claim every name in result.hidden_edits {
     any question in questions { question.setting.name == name }
+  }
+
+  claim if is_bare_refresh(previous, release, local, layout) and every name: Name {
+    ini.parse(result.bytes).values(name) == release.defaults.values(name)
+  } {
+    result.bytes == release.defaults.text()
   }
 
   var decided = ini.Settings(), replaced = Set<Name>(), changes = List<Change>()
