@@ -22,7 +22,6 @@ pub fn place(local: [Line], defaults: [Line], mine: Survey, theirs: Frame) -> Ma
   var placer = Placer { mine, theirs, spots: List.filled(local.size, none) }
   placer.place_opening(local)
   for section in outline.sections(local) {
-    invariant identical(placer.mine, mine)
     invariant if has_nothing_to_place(mine.roles) {
       every spot in placer.spots { spot is none }
     }

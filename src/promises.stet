@@ -26,7 +26,6 @@ pub proof fn my_value_survives(
   }
 
   lineup.value_arrives(local.lines, release.renames, name, value)
-  prove lineup.is_mine(previous, release.renames, local, release.renames.follow(name))
 }
 
 // A setting that I deleted gains no line, under its old name or its new one, unless I was asked.

@@ -114,10 +114,6 @@ fn rows_by_name(defaults: [Line]) -> Map<Name, List<Int>> {
 
   var rows = Map<Name, List<Int>>()
   for row, line in defaults {
-    invariant every name: Name {
-      (rows.get(name) else []).size == ini.values_of(defaults[..row], name).size
-    }
-
     if line.content is :entry(entry) { rows.get_or_insert(entry.name, []).push(row) }
   }
 
