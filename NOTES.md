@@ -71,6 +71,8 @@ These limits on them are accepted:
   - A section that only a rename names comes after my own.
   - A header counts as removed if the remembered defaults have it and my file doesn't. That includes a
     section with no settings that came in a plain upgrade, which adds no such header.
+  - The rules read my file as it stands, so repeating a refresh can move a line past blank lines, if the
+    first one left it at the start of the file or the end of a section.
   - A repeated header in my file is refused before any conflict is listed.
 - If renames fold several settings into one, and any of them was edited, that's a conflict unless all
   were deleted. `keep` keeps every line, under the new name. A deleted setting counts as one of them,
