@@ -1,12 +1,13 @@
 # Notes
 
 ## Open questions about the spec
-- In a refresh, does my comment end its section if only lines that go are below it? It's taken not to,
-  since it doesn't in my file. So it goes above the next landmark, which may be the next header. If the
-  package dropped its section, that header still stays, and may have nothing under it.
-- Where does a refresh put an extra when a rename separates it from the previous landmark? It has to
-  stay in its section to keep its value. If the landmark moved to an earlier section, the one before it
-  is used. If it moved to a later one, or the extra itself moved, the extra goes at its section's end.
+- What does an undo do if I've edited the file since the upgrade? Putting the old file back would lose
+  the edit (rules 1, 2 and 5), and the ticket gives no way to merge or to settle a conflict. So it's
+  refused if any byte differs from what the upgrade left, and works again once the edit is taken out.
+  That goes for an upgrade that changed only what's remembered too, since the old defaults could make
+  the edit pass for untouched. Should an undo carry later edits over instead?
+- Is restoring a backup such an edit? It's taken not to be, if the file is byte for byte as it was before
+  the upgrade. An undo then takes back just what's remembered, so the old values stop counting as edits.
 
 ## Rules that must always hold
 1. A value that I changed or added is never replaced or dropped unless I say so, even if another tool
@@ -16,14 +17,17 @@
 4. While any conflict is unsettled, my file stays exactly as it was.
 5. None of my comments is lost. In a refresh, mine are those that neither the remembered nor the new
    defaults have. Otherwise they're all that my file has.
-6. My file and the remembered defaults advance together. After a kill or a power cut both are old or
-   both are new, even if I edit the file before the next upgrade.
+6. My file and the remembered defaults advance together, and go back together. After a kill or a power
+   cut both are old or both are new, even if I edit the file before the next upgrade.
 7. A refused run leaves my file and its remembered defaults as they were.
 8. A refresh gives the same values and remembered edits as a plain upgrade.
 9. A file that equals its remembered defaults, with no remembered edits, is refreshed to the new
    defaults byte for byte, unless it's refused for repeating a header.
 10. A preview shows exactly what the upgrade would write, and changes neither my file, its remembered
     defaults nor my answers. Like any run, it first recovers from a crash.
+11. An upgrade followed at once by its undo leaves my file byte for byte as it was, with the same
+    remembered defaults and remembered edits.
+12. Running that upgrade again, with the same answers, gives the same file and report as the first time.
 
 These limits on them are accepted:
 - On a disk that can't swap files, such as NFS, an edit that's saved in the last instant is lost with
@@ -31,6 +35,7 @@ These limits on them are accepted:
 - A change to a record that has no checksum yet may go unnoticed (rule 1).
 - If a crash's draft was removed or changed and the file was edited too, the upgrade is taken as
   finished, which never replaces an edit. If it wasn't finished, the old values count as edits (rule 6).
+  The same goes for an undo, and the upgrade's values.
 
 ## Other rules that a user would notice
 - An indented line such as `bar>=2` is the setting `bar>`, even if it was meant to go on from above.
@@ -64,6 +69,12 @@ These limits on them are accepted:
     open it if a package comment comes between them and a setting. A blank line below them isn't kept.
   - A comment directly above a header is under the previous header, but is in neither section. Nor is one
     that a renamed setting takes along. So those don't keep a section that the package dropped.
+  - My comment doesn't end its section if only lines that go are below it. So it goes above the next
+    landmark, which may be the next header. If the package dropped its section, that header still
+    stays, and may have nothing under it.
+  - An extra stays in its section when a rename separates it from the previous landmark. If the landmark
+    moved to an earlier section, the one before it is used. If it moved to a later one, or the extra
+    itself moved, the extra goes at its section's end.
   - My lines end as the first line of the new defaults does.
   - A trailing comment that the value would swallow, mine or the package's, goes on the line above.
   - A blank line that's already there counts as the one before a section that the defaults lack, or as
@@ -78,21 +89,27 @@ These limits on them are accepted:
   were deleted. `keep` keeps every line, under the new name. A deleted setting counts as one of them,
   even after the package has dropped it. Changing an old name to its final one by hand is no fold.
 - An answer counts only while the three values that it was given for stay the same.
+- An undo leaves a later, blocked upgrade's list of conflicts alone. If a crash left the undone upgrade's
+  own list behind, the undo removes it, unless I've changed it since.
+- An undo keeps the permissions and owner that the file has now, and not those from before the upgrade.
+- A file that isn't tracked has nothing to undo. Nor has one whose undo went through before a crash.
 - What an upgrade prints has names but no values, since values may be secrets. A preview prints the
   file's own bytes, with its values and any control characters.
 - If a finished upgrade's report can't be printed, the run exits with 2, and the upgrade stands. A
-  blocked one still exits with 1, unless a closed pipe ends it by SIGPIPE.
+  blocked one still exits with 1, unless a closed pipe ends it by SIGPIPE. An undo that can't print `undone`
+  also exits with 2, and stands.
 - A file's name can have up to 237 bytes, since the names beside it are longer.
 - A missing file is an error, and is never created. So is naming the file as its own defaults.
 - `init` can be repeated with the same defaults, but never replaces them. To start over, remove
   `.FILE.upconf`.
 - An old record gets its checksum from a repeated `init`, an upgrade that goes through, or the
   recovery from a crash. Versions from before the checksum then take it for damaged.
-- Restoring an older copy of the file doesn't restore its defaults, so its differences count as edits.
+- Restoring an older copy of the file doesn't by itself restore its defaults, so its differences count
+  as edits.
 - If a crash left the file untouched, its draft is dropped, along with any change that was made to it.
 - A crash is recovered from before new defaults are refused as empty, since that decides which defaults
   are remembered.
-- An upgrade is refused while a program has the file open for writing, where Linux can tell.
+- An upgrade or an undo is refused while a program has the file open for writing, where Linux can tell.
 - Runs on the same file wait for each other. Other hard links to the file keep its old contents.
 - A state folder is refused unless it belongs to root, the user or the file's owner. If it's open to
   others, any run makes it private again, so a group can't share one.
