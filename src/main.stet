@@ -8,7 +8,8 @@ import ./ini
 import ./lineup { Previous, Release }
 import ./refusal { Refusal }
 import ./renames { Renames }
-import ./store { Baseline, Store }
+import ./store { Store }
+import ./undo
 import ./upgrade
 
 // Merges a package's new default settings with the edits in a settings file.
@@ -197,7 +198,7 @@ fn upgrade_file(file: cli.File, release: Release, options: Upgrade) -> (upgrade.
 
     match plan {
       :ready(merged) => {
-        next = Baseline { defaults: release.defaults.bytes(), hidden_edits: merged.hidden_edits }
+        next = undo.next_baseline(baseline, release.defaults.bytes(), seen, merged)
         state.advance(baseline, next, seen, merged.bytes)
         state.remove_conflicts()
       }

@@ -16,10 +16,19 @@ import ./checksum
 import ./ini
 import ./refusal { Refusal }
 
-// What the next upgrade has to know about the last one.
+// What the next upgrade, or an undo, has to know about the last one.
 pub data Baseline {
   defaults: List<u8>,
   hidden_edits: List<ini.Name> = [],  // the edits that the defaults have come to match
+  last_upgrade: LastUpgrade? = none,  // none if there's nothing to undo
+}
+
+// What an upgrade replaced, and the file as it left it.
+pub data LastUpgrade {
+  old_file: List<u8>,
+  new_file: List<u8>,
+  old_defaults: List<u8>,
+  old_hidden_edits: List<ini.Name>,
 }
 
 // Changes when a file is written or replaced, even with the same contents, or gets new permissions.

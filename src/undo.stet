@@ -1,0 +1,26 @@
+// Decides which upgrade can be taken back, and what that restores.
+import ./ini { Name }
+import ./store { Baseline, LastUpgrade }
+import ./upgrade { Merged }
+
+// Returns what to remember once these defaults have been merged into the file that was `seen`.
+pub fn next_baseline(current: Baseline, defaults: [u8], seen: [u8], merged: Merged) -> Baseline {
+  is_idle = merged.bytes == seen
+    and defaults == current.defaults
+    and are_same_edits(merged.hidden_edits, current.hidden_edits)
+  last_upgrade: LastUpgrade? = if is_idle {
+    current.last_upgrade
+  } else {
+    LastUpgrade {
+      old_file: seen,
+      new_file: merged.bytes,
+      old_defaults: current.defaults,
+      old_hidden_edits: current.hidden_edits,
+    }
+  }
+
+  Baseline { defaults, hidden_edits: merged.hidden_edits, last_upgrade }
+}
+
+// An upgrade that's repeated may list them in another order.
+fn are_same_edits(a: [Name], b: [Name]) -> Bool { Set.of(a) == Set.of(b) }
