@@ -18,6 +18,7 @@ data Options { command: Command }
 type Command =
   | init(file: cli.File, defaults: cli.File)  // remember the defaults that FILE started from
   | upgrade(file: cli.File, defaults: cli.File, Upgrade)  // merge new defaults into FILE
+  | undo(file: cli.File)  // take back the last upgrade of FILE
   | defaults(file: cli.File)  // print the defaults that are remembered for FILE
 
 data Upgrade {
@@ -242,6 +243,15 @@ fn report(plan: upgrade.Plan, conflicts_path: Str, is_preview: Bool) -> u8 {
   }
 }
 
+fn undo_file(file: cli.File) {
+  store.with_store(file.path(), (state, baseline) => {
+    upgraded = baseline.last_upgrade else fail Refusal.nothing_to_undo(file.text())
+    seen = state.read_live()
+    restored = undo.take_back(upgraded, seen, file.text())
+    state.advance(baseline, restored.baseline, seen, restored.file)
+  })
+}
+
 spec fn asks_for_preview(command: Command) -> Bool {
   command is :upgrade(_, _, options) and options.preview
 }
@@ -276,6 +286,10 @@ fn run(command: Command) -> u8 {
     :upgrade(file, defaults, options) => {
       (plan, conflicts_path) = upgrade_file(file, read_release(defaults, options, file), options)
       return report(plan, conflicts_path, options.preview)
+    }
+    :undo(file) => {
+      undo_file(file) catch Refusal(:not_tracked(name)) { fail Refusal.nothing_to_undo(name) }
+      io.write_stdout("undone\n")
     }
     :defaults(file) =>
       io.write_stdout(store.with_store(file.path(), (_, baseline) => baseline.defaults))

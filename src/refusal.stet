@@ -12,6 +12,8 @@ pub type Refusal =
   | being_written(file: Text)
   | edited_meanwhile(file: Text)
   | late_edit(file: Text)
+  | nothing_to_undo(file: Text)
+  | edited_since_upgrade(file: Text)
 
 pub Refusal is Shown {
   fn text(self) -> LogLine {
@@ -27,9 +29,12 @@ pub Refusal is Shown {
       :being_written(file) =>
         "a program has {file} open for writing; try again once it has finished"
       :edited_meanwhile(file) =>
-        "{file} was edited during the upgrade, so it was left alone; try again"
-      :late_edit(file) => "an edit was saved just as the upgraded file went live, and isn't in it; "
+        "{file} was edited during this run, so it was left alone; try again"
+      :late_edit(file) => "an edit was saved just as the new file went live, and isn't in it; "
         + "copy your changes from {file}, and then remove that file"
+      :nothing_to_undo(file) => "there's nothing to undo for {file}"
+      :edited_since_upgrade(file) => "{file} was edited after the last upgrade, and an undo could "
+        + "lose that; take your edits out, undo, and then make them again"
     })
   }
 }

@@ -1,5 +1,6 @@
 // Decides which upgrade can be taken back, and what that restores.
 import ./ini { Name }
+import ./refusal { Refusal }
 import ./store { Baseline, LastUpgrade }
 import ./upgrade { Merged }
 
@@ -24,3 +25,18 @@ pub fn next_baseline(current: Baseline, defaults: [u8], seen: [u8], merged: Merg
 
 // An upgrade that's repeated may list them in another order.
 fn are_same_edits(a: [Name], b: [Name]) -> Bool { Set.of(a) == Set.of(b) }
+
+pub data Restored { file: List<u8>, baseline: Baseline }
+
+// `name` is the live file's, for messages.
+pub fn take_back(upgraded: LastUpgrade, live: [u8], name: Str) -> Restored {
+  // If a backup has already brought the old file back, there's no edit to lose either.
+  if live != upgraded.new_file and live != upgraded.old_file {
+    fail Refusal.edited_since_upgrade(name)
+  }
+
+  Restored {
+    file: upgraded.old_file,
+    baseline: Baseline { defaults: upgraded.old_defaults, hidden_edits: upgraded.old_hidden_edits },
+  }
+}
