@@ -169,8 +169,8 @@ fn describe(change: upgrade.Change) -> Text {
   }
 }
 
-fn read_answers(state: Store) -> conflicts.Answers {
-  conflicts.read_answers(state.read_conflicts()) catch conflicts.BadAnswer(bad) {
+fn read_answers(state: Store, list: [u8]) -> conflicts.Answers {
+  conflicts.read_answers(list) catch conflicts.BadAnswer(bad) {
     reason = "expected keep, take or ? at the start of the line, and then a setting"
     fail Refusal.bad_line(state.conflicts_path(), bad.line_number, reason)
   }
@@ -194,12 +194,13 @@ fn upgrade_file(file: cli.File, release: Release, options: Upgrade) -> (upgrade.
     local = parse(file.text(), seen)
     if options.refresh { refuse_repeated_header(file.text(), local) }
     layout: upgrade.Layout = if options.refresh { :refreshed } else { :mine }
-    plan = upgrade.plan(previous, release, local, read_answers(state), layout)
+    list = state.read_conflicts()
+    plan = upgrade.plan(previous, release, local, read_answers(state, list), layout)
     if options.preview { return (plan, state.conflicts_path()) }
 
     match plan {
       :ready(merged) => {
-        next = undo.next_baseline(baseline, release.defaults.bytes(), seen, merged)
+        next = undo.next_baseline(baseline, release.defaults.bytes(), seen, list, merged)
         state.advance(baseline, next, seen, merged.bytes)
         state.remove_conflicts()
       }
@@ -248,6 +249,10 @@ fn undo_file(file: cli.File) {
     upgraded = baseline.last_upgrade else fail Refusal.nothing_to_undo(file.text())
     seen = state.read_live()
     restored = undo.take_back(upgraded, seen, file.text())
+
+    // A crash may have left the upgrade's own list behind. It goes first, so that no second crash
+    // can bring its answers back. Any other list is a later upgrade's, and hasn't been used.
+    if state.read_conflicts() == upgraded.used_answers { state.remove_conflicts() }
     state.advance(baseline, restored.baseline, seen, restored.file)
   })
 }

@@ -780,3 +780,14 @@ test "an undo is refused while the file is open for writing, if there's anything
     editor.sync()
   })
 }
+
+test "an undo leaves alone the answers that no upgrade has used" with scenarios {
+  with_tracked_file(() => {
+    expect run_command("upgrade app v2").exit_code == 0
+    expect upgrade_to("port = 8080\n") == blocked_by("conflict in port\n")
+    answer("take", "port")
+    list = read_file(list_path)
+    expect_undo_restores(edited, v1)
+    expect read_file(list_path) == list
+  })
+}

@@ -29,6 +29,7 @@ pub data LastUpgrade {
   new_file: List<u8>,
   old_defaults: List<u8>,
   old_hidden_edits: List<ini.Name>,
+  used_answers: List<u8> = [],  // the list of conflicts, as the upgrade found it
 }
 
 // Changes when a file is written or replaced, even with the same contents, or gets new permissions.

@@ -554,3 +554,26 @@ test "a file that I make private while its draft is written stays private" with 
     expect (live(), file_details.metadata("etc/app", follow: false)?.mode) == (at_v2, 0o600)
   })
 }
+
+test "whatever fails, the answers that an upgrade used don't come back with its undo"
+    with scenarios {
+  with_answered_file(true, () => {
+    _ = simulate(() => run_command(busy_upgrade))
+    if live() != at_busy_new { return }
+
+    expect run_command("undo etc/app") == CommandResult { stdout: "undone\n" }
+    expect run_command(busy_upgrade).stdout == "conflict in port\nconflict in [pool] threads\n"
+  })
+}
+
+test "an undo that's cut short doesn't bring back the answers that a crash left" with scenarios {
+  with_answered_file(true, () => {
+    list = io.read("etc/.app.upconf/conflicts")
+    expect run_command(busy_upgrade).exit_code == 0
+    io.save("etc/.app.upconf/conflicts", list)  // As a crash just after the swap leaves it.
+    _ = simulate(() => run_command("undo etc/app"))
+    if live() != at_busy_old { return }
+
+    expect run_command(busy_upgrade).stdout == "conflict in port\nconflict in [pool] threads\n"
+  })
+}

@@ -5,7 +5,13 @@ import ./store { Baseline, LastUpgrade }
 import ./upgrade { Merged }
 
 // Returns what to remember once these defaults have been merged into the file that was `seen`.
-pub fn next_baseline(current: Baseline, defaults: [u8], seen: [u8], merged: Merged) -> Baseline {
+pub fn next_baseline(
+  current: Baseline,
+  defaults: [u8],
+  seen: [u8],
+  used_answers: [u8],
+  merged: Merged,
+) -> Baseline {
   is_idle = merged.bytes == seen
     and defaults == current.defaults
     and are_same_edits(merged.hidden_edits, current.hidden_edits)
@@ -17,6 +23,7 @@ pub fn next_baseline(current: Baseline, defaults: [u8], seen: [u8], merged: Merg
       new_file: merged.bytes,
       old_defaults: current.defaults,
       old_hidden_edits: current.hidden_edits,
+      used_answers,
     }
   }
 

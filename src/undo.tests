@@ -4,7 +4,7 @@ fn names(keys: Str) -> List<Name> {
 
 fn upgraded(current: Baseline, defaults: Str, seen: Str, file: Str, edits: Str) -> Baseline {
   merged = Merged { bytes: file.bytes, changes: [], hidden_edits: names(edits) }
-  next_baseline(current, defaults, seen, merged)
+  next_baseline(current, defaults, seen, "answers for {seen}", merged)
 }
 
 fn first() -> Baseline { Baseline { defaults: "v1", hidden_edits: names("a") } }
@@ -18,6 +18,7 @@ test "an upgrade that changes the file, the defaults or the edits becomes the la
     new_file: file.bytes,
     old_defaults: "v2",
     old_hidden_edits: names("a b"),
+    used_answers: "answers for new",
   }
 }
 
