@@ -791,3 +791,13 @@ test "an undo leaves alone the answers that no upgrade has used" with scenarios 
     expect read_file(list_path) == list
   })
 }
+
+test "an undo and another run at once act as if one ran after the other" with scenarios {
+  with_tracked_file(() => {
+    write_file("v3", "port = 80\nworkers = 8\n")
+    expect run_command("upgrade app v2").exit_code == 0
+    other = each("undo app", "upgrade app v3", "upgrade app v2 --preview", "init app v2")
+    (first, second) = each(("undo app", other), (other, "undo app"))
+    check_concurrent(first, second)
+  })
+}

@@ -347,7 +347,7 @@ fn saved_files() -> List<List<u8>?> {
 fn expect_damage_is_refused(damaged: [u8]) {
   write_file(record_path, damaged)
   before = saved_files()
-  for command in ["defaults etc/app", "init etc/app v1", "upgrade etc/app v2"] {
+  for command in ["defaults etc/app", "init etc/app v1", "upgrade etc/app v2", "undo etc/app"] {
     result = run_command(command)
     expect (result.exit_code, result.stdout) == (2, "")
     expect result.stderr.contains("record is damaged")
@@ -453,6 +453,7 @@ test "an upgrade that an old record left pending is recovered, and then guarded"
     write_file("etc/app", file)
     write_file(draft_path, draft)
     expect (remembered(), live()) == (defaults, file)
+    expect run_command("undo etc/app") == nothing_to_undo()
     expect_damage_is_refused(saved_record().replace("port = 80", "port = 81"))
   })
 }
@@ -555,13 +556,19 @@ test "a file that I make private while its draft is written stays private" with 
   })
 }
 
+fn undone() -> CommandResult { CommandResult { stdout: "undone\n" } }
+
+fn nothing_to_undo() -> CommandResult {
+  CommandResult { exit_code: 2, stderr: "upconf: there's nothing to undo for etc/app\n" }
+}
+
 test "whatever fails, the answers that an upgrade used don't come back with its undo"
     with scenarios {
   with_answered_file(true, () => {
     _ = simulate(() => run_command(busy_upgrade))
     if live() != at_busy_new { return }
 
-    expect run_command("undo etc/app") == CommandResult { stdout: "undone\n" }
+    expect run_command("undo etc/app") == undone()
     expect run_command(busy_upgrade).stdout == "conflict in port\nconflict in [pool] threads\n"
   })
 }
@@ -575,5 +582,102 @@ test "an undo that's cut short doesn't bring back the answers that a crash left"
     if live() != at_busy_old { return }
 
     expect run_command(busy_upgrade).stdout == "conflict in port\nconflict in [pool] threads\n"
+  })
+}
+
+fn with_upgraded_file(can_swap: Bool, scene: fn()) {
+  with_tracked_file(can_swap, () => {
+    expect run_command("upgrade etc/app v2").exit_code == 0
+    scene()
+  })
+}
+
+test "whatever fails, running the undo again finishes it" with scenarios {
+  with_upgraded_file(each(true, false), () => {
+    check_all_or_nothing("undo etc/app", reads: ["defaults etc/app"])
+    expect (live(), remembered()) == (at_v1, v1)
+  })
+}
+
+test "whatever fails, an upgrade can be taken back just if it went through" with scenarios {
+  with_upgraded_file(each(true, false), () => {
+    _ = simulate(() => run_command("upgrade etc/app v3"))
+    had_landed = live() == at_v3
+    expect run_command("undo etc/app") == undone()
+    expect (live(), remembered()) == if had_landed { (at_v2, v2) } else { (at_v1, v1) }
+  })
+}
+
+test "whatever fails, the file, its defaults and the remembered edits go back together"
+    with scenarios {
+  with_answered_file(each(true, false), () => {
+    first = run_command(busy_upgrade)
+    result = simulate(() => run_command("undo etc/app"))
+    if result.exit_code == 0 or live() != at_busy_new {
+      expect (live(), remembered()) == (at_busy_old, busy_old)
+      expect run_command("undo etc/app") == nothing_to_undo()
+
+      // `port` is only a conflict if it's a remembered edit again.
+      expect run_command(busy_upgrade).stdout == "conflict in port\nconflict in [pool] threads\n"
+      answer("take", "port")
+      answer("keep", "[pool] threads")
+      expect run_command(busy_upgrade) == first
+    }
+
+    expect (live(), remembered()) == (at_busy_new, busy_new)
+    expect_new_edits_are_remembered()
+  })
+}
+
+test "an edit after a crash in an undo doesn't confuse the next upgrade" with scenarios {
+  with_upgraded_file(each(true, false), () => {
+    _ = simulate(() => run_command("undo etc/app"))
+    edited = live().replace("81", "82")
+    write_file("etc/app", edited)
+    expect run_command("undo etc/app").exit_code == 2 and live() == edited
+    expect run_command("upgrade etc/app v3").exit_code == 0
+    expect (live(), remembered()) == (at_v3.replace("81", "82"), v3)
+  })
+}
+
+test "an edit during an undo is never lost in silence" with scenarios {
+  with_upgraded_file(true, () => {
+    operation = each(1..=150)
+    (result, edit_made) = sim.pause_at_file_operation(
+      operation,
+      1m,
+      () => run_command("undo etc/app"),
+      _ => write_file("etc/app", live().replace("81", "82")),
+    )
+
+    if operation == 150 { expect edit_made is none }  // So no operation was left out.
+    if edit_made is none { return }
+
+    if read_file("etc/.app.upconf-late-edit") is some(set_aside) {
+      expect set_aside == at_v2.replace("81", "82")
+      expect result.exit_code == 2 and result.stderr.contains("etc/.app.upconf-late-edit")
+      scenarios.remove_file("etc/.app.upconf-late-edit")
+      expect (live(), remembered()) == (at_v1, v1)
+    } else {
+      (file, defaults) = if result == undone() { (at_v1, v1) } else { (at_v2, v2) }
+      expect (live(), remembered()) == (file.replace("81", "82"), defaults)
+    }
+  })
+}
+
+test "an upgrade from before there was an undo can't be taken back, but the next one can"
+    with scenarios {
+  with_tracked_file(true, () => {
+    // The version before `undo` saved this, after its upgrade to v2.
+    start = unhex("82ba7583e6822622e19a582b")
+    write_file(record_path, concat(["crc64:", start, v2, unhex("60e036ead2831751d35c")]))
+    write_file("etc/app", at_v2)
+    expect run_command("undo etc/app") == nothing_to_undo()
+    expect run_command("upgrade etc/app v2") == CommandResult {}
+    expect run_command("undo etc/app") == nothing_to_undo()
+
+    expect run_command("upgrade etc/app v3").exit_code == 0
+    expect run_command("undo etc/app") == undone()
+    expect (live(), remembered()) == (at_v2, v2)
   })
 }
