@@ -1,5 +1,5 @@
 #!/bin/sh
-# Upgrades a file of 100,000 settings, with a rename and a conflict for many of them.
+# Upgrades a file of 100,000 settings, with a rename and a conflict for many of them, and undoes it.
 set -eu
 
 # Prints a file in which each setting has a comment, and every tenth has a value of its own.
@@ -36,6 +36,10 @@ cmp out expected
 cmp preview app
 grep -v -e '^\[old' -e '^$' app | cmp - expected
 "$PROGRAM" defaults app | cmp - v2
+
+"$PROGRAM" undo app > out
+settings old 1 3 | cmp - app
+"$PROGRAM" defaults app | cmp - v1
 
 # In this refresh, each of 100,000 extras goes below the one before it.
 settings old 1 3 | grep -v '^\[' > extras

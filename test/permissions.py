@@ -80,6 +80,10 @@ for case in cases:
     assert APP.read_text() == "password = secret\nworkers = 4\n", case
     assert access(APP) == before, (case, access(APP))
 
+    subprocess.run([PROGRAM, "undo", APP], check=True, capture_output=True)
+    assert APP.read_text() == "password = secret\nworkers = 2\n", case
+    assert access(APP) == before, (case, access(APP))
+
 if subprocess.run("strace -o /dev/null true", shell=True, capture_output=True).returncode != 0:
     skip("strace can't run here, so drafts weren't checked")
 

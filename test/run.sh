@@ -42,6 +42,19 @@ printf '# ours\nport = 81\nworkers = 4\n' | cmp - etc/app.conf
 [ "$(stat -c '%a %u %g' etc/app.conf)" = "$permissions" ]
 [ "$(LC_ALL=C ls -A etc | tr '\n' ' ')" = '.app.conf.upconf app.conf ' ]
 
+# So does an undo, even if the mode has changed since.
+chmod 600 etc/app.conf
+permissions=$(stat -c '%a %u %g' etc/app.conf)
+expect_exit 0 undo link
+echo undone | cmp - out
+cmp before etc/app.conf
+[ -L link ]
+[ "$(stat -c '%a %u %g' etc/app.conf)" = "$permissions" ]
+[ "$(LC_ALL=C ls -A etc | tr '\n' ' ')" = '.app.conf.upconf app.conf ' ]
+expect_exit 2 undo etc/app.conf
+grep -q 'nothing to undo' err
+expect_exit 0 upgrade link v2
+
 # A comment needn't be UTF-8, and the defaults can come from a pipe.
 printf '# caf\351\n' >> etc/app.conf
 cat v3 | expect_exit 0 upgrade "$PWD/etc/app.conf" /dev/stdin
@@ -66,6 +79,13 @@ code=0
 "$PROGRAM" upgrade etc/app.conf v2 > /dev/full 2> err || code=$?
 [ "$code" = 2 ] || { echo "lost output: expected exit 2, got $code"; exit 1; }
 grep -q 'workers = 4' etc/app.conf
+
+# The same goes for an undo.
+code=0
+"$PROGRAM" undo etc/app.conf > /dev/full 2> err || code=$?
+[ "$code" = 2 ] || { echo "lost undone: expected exit 2, got $code"; exit 1; }
+cmp before etc/app.conf
+expect_exit 0 upgrade etc/app.conf v2
 
 # A search and replace over the folder is noticed, and starting over keeps the edit.
 LC_ALL=C sed -i 's/workers = 4/workers = 5/' etc/app.conf etc/.app.conf.upconf/*
