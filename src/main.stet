@@ -29,23 +29,33 @@ data Upgrade {
 
 Options is cli.Cli { command as "COMMAND" }
 
-// The live file is replaced only with what the latest plan made, so never while that is blocked.
-claim before store.Store.advance(_, _, _, _, bytes) {
-  last upgrade.plan returned plan and plan is :ready(merged) and merged.bytes == bytes
-}
+// `run` claims that only the command `undo` gets this far.
+spec fn is_undoing() -> Bool { undo.take_back called }
 
-// That plan was made from the live file and the baseline that the store gave out.
+// An upgrade or an undo starts from the live file and the baseline that the store gave out.
 claim before store.Store.advance(_, baseline, _, seen, _) {
-  last upgrade.plan(previous, _, local, _) returned _
-    and last store.Store.read_live returned live
+  last store.Store.read_live returned live
     and last store.Store.recover returned some(recovered)
     and seen == live
     and baseline == recovered
-    and ini.parse(seen) returns file
-    and ini.parse(baseline.defaults, allows_backslash: true) returns remembered
-    and local == file
-    and previous.defaults == remembered
-    and previous.hidden_edits == baseline.hidden_edits
+}
+
+// An upgrade replaces the live file only with what the latest plan made, so never while that is
+// blocked.
+claim before store.Store.advance(_, _, _, _, bytes) {
+  is_undoing()
+    or (last upgrade.plan returned plan and plan is :ready(merged) and merged.bytes == bytes)
+}
+
+// That plan was made from that file and baseline.
+claim before store.Store.advance(_, baseline, _, seen, _) {
+  is_undoing()
+    or (last upgrade.plan(previous, _, local, _) returned _
+      and ini.parse(seen) returns file
+      and ini.parse(baseline.defaults, allows_backslash: true) returns remembered
+      and local == file
+      and previous.defaults == remembered
+      and previous.hidden_edits == baseline.hidden_edits)
 }
 
 // So is every plan, so a preview shows the one that the upgrade would follow.
@@ -64,11 +74,51 @@ claim before upgrade.plan(previous, _, local, answers, _) {
 // What's remembered with the new file is the defaults that were merged into it, as they were read,
 // and the plan's hidden edits.
 claim before store.Store.advance(_, _, next, _, _) {
-  last upgrade.plan(_, release, _, _) returned :ready(merged)
-    and last read_defaults returned shipped
-    and release.defaults == shipped
-    and next.defaults == shipped.text()
-    and next.hidden_edits == merged.hidden_edits
+  is_undoing()
+    or (last upgrade.plan(_, release, _, _) returned :ready(merged)
+      and last read_defaults returned shipped
+      and release.defaults == shipped
+      and next.defaults == shipped.text()
+      and next.hidden_edits == merged.hidden_edits)
+}
+
+// If that changes anything, what it replaces is remembered too. If not, the last upgrade stays.
+claim before store.Store.advance(_, baseline, next, seen, bytes) {
+  is_undoing()
+    or if bytes == seen and undo.remembers_the_same(baseline, next) {
+      next.last_upgrade == baseline.last_upgrade
+    } else {
+      next.last_upgrade is some(upgraded)
+        and upgraded.old_file == seen
+        and upgraded.new_file == bytes
+        and upgraded.old_defaults == baseline.defaults
+        and upgraded.old_hidden_edits == baseline.hidden_edits
+        and last store.Store.read_conflicts returned list
+        and upgraded.used_answers == list
+    }
+}
+
+// An undo puts back just that, and leaves nothing to undo.
+claim before store.Store.advance(_, baseline, next, _, bytes) {
+  not is_undoing()
+    or (baseline.last_upgrade is some(upgraded)
+      and bytes == upgraded.old_file
+      and next.defaults == upgraded.old_defaults
+      and next.hidden_edits == upgraded.old_hidden_edits
+      and next.last_upgrade is none)
+}
+
+// It never overwrites anything that I wrote, since it only changes a file that the upgrade made.
+claim before store.Store.advance(_, baseline, _, seen, bytes) {
+  not is_undoing() or bytes == seen or baseline.last_upgrade?.new_file == seen
+}
+
+// By then, the list of conflicts that the upgrade used is gone.
+claim before store.Store.advance(_, baseline, _, _, _) {
+  not is_undoing()
+    or store.Store.remove_conflicts returned _
+    or (last store.Store.read_conflicts returned list
+      and baseline.last_upgrade?.used_answers != list)
 }
 
 claim before store.track(_, defaults) {
@@ -97,7 +147,14 @@ claim before upgrade.plan(previous, release, _, _) {
 }
 
 claim before store.Store.save_conflicts { upgrade.plan returned _ }
-claim before store.Store.remove_conflicts { upgrade.plan returned _ }
+
+// An undo makes no plan, and only removes the list that its upgrade used.
+claim before store.Store.remove_conflicts {
+  upgrade.plan returned _
+    or (last undo.take_back(upgraded, _, _) returned _
+      and last store.Store.read_conflicts returned list
+      and list == upgraded.used_answers)
+}
 
 // Nothing else changes a file.
 claim never uses files except [
@@ -284,6 +341,13 @@ fn run(command: Command) -> u8 {
       :ready(merged) => result == exit_done and io.printed() == merged.bytes
       :blocked(_) => result == exit_conflicts
     }
+  }
+
+  // Only `undo` takes an upgrade back, and it says so only once that's done.
+  claim if command is not :undo(_) { undo.take_back never called }
+  claim if command is :undo(_) { upgrade.plan never called }
+  claim if succeeds and command is :undo(_) {
+    store.Store.advance returned _ and result == exit_done and io.printed() == "undone\n".bytes
   }
 
   match command {

@@ -4,6 +4,12 @@ import ./refusal { Refusal }
 import ./store { Baseline, LastUpgrade }
 import ./upgrade { Merged }
 
+// Whether these have the same defaults and remembered edits.
+pub spec fn remembers_the_same(a: Baseline, b: Baseline) -> Bool {
+  a.defaults == b.defaults
+    and every name: Name { a.hidden_edits.has(name) == b.hidden_edits.has(name) }
+}
+
 // Returns what to remember once these defaults have been merged into the file that was `seen`.
 pub fn next_baseline(
   current: Baseline,
@@ -12,6 +18,18 @@ pub fn next_baseline(
   used_answers: [u8],
   merged: Merged,
 ) -> Baseline {
+  claim result.defaults == defaults and result.hidden_edits == merged.hidden_edits
+  claim if merged.bytes == seen and remembers_the_same(current, result) {
+    result.last_upgrade == current.last_upgrade
+  } else {
+    result.last_upgrade is some(upgraded)
+      and upgraded.old_file == seen
+      and upgraded.new_file == merged.bytes
+      and upgraded.old_defaults == current.defaults
+      and upgraded.old_hidden_edits == current.hidden_edits
+      and upgraded.used_answers == used_answers
+  }
+
   is_idle = merged.bytes == seen
     and defaults == current.defaults
     and are_same_edits(merged.hidden_edits, current.hidden_edits)
@@ -45,5 +63,24 @@ pub fn take_back(upgraded: LastUpgrade, live: [u8], name: Str) -> Restored {
   Restored {
     file: upgraded.old_file,
     baseline: Baseline { defaults: upgraded.old_defaults, hidden_edits: upgraded.old_hidden_edits },
+  }
+}
+
+// If an upgrade changed anything, an undo that follows at once isn't refused, and brings back my
+// file, its remembered defaults and the remembered edits.
+pub proof fn undo_reverses_upgrade(
+  before: Baseline,
+  defaults: [u8],
+  file: [u8],
+  answers: [u8],
+  merged: Merged,
+  name: Str,
+) {
+  claim if next_baseline(before, defaults, file, answers, merged) returns next
+      and (merged.bytes != file or not remembers_the_same(before, next)) {
+    next.last_upgrade is some(upgraded)
+      and take_back(upgraded, merged.bytes, name) returns restored
+      and restored.file == file
+      and restored.baseline == Baseline { ..before, last_upgrade: none }
   }
 }
