@@ -89,8 +89,9 @@ These limits on them are accepted:
   were deleted. `keep` keeps every line, under the new name. A deleted setting counts as one of them,
   even after the package has dropped it. Changing an old name to its final one by hand is no fold.
 - An answer counts only while the three values that it was given for stay the same.
-- An undo leaves a later, blocked upgrade's list of conflicts alone. If a crash left the undone upgrade's
-  own list behind, the undo removes it, unless I've changed it since.
+- An undo removes the list of conflicts if it's byte for byte the one that the undone upgrade found, as
+  a crash can leave it. Any other stays, with its answers, such as a later, blocked upgrade's.
+- Versions from before `undo` take any record that this one has saved for damaged.
 - An undo keeps the permissions and owner that the file has now, and not those from before the upgrade.
 - A file that isn't tracked has nothing to undo. Nor has one whose undo went through before a crash.
 - What an upgrade prints has names but no values, since values may be secrets. A preview prints the
