@@ -1,0 +1,93 @@
+#!/usr/bin/env python3
+# An upgrade or an undo keeps the file's owner, group, mode and ACL, or else it changes nothing.
+import errno
+import os
+import shutil
+import struct
+import subprocess
+import sys
+from pathlib import Path
+
+PROGRAM = os.environ["PROGRAM"]
+ACCESS_ACL = "system.posix_acl_access"
+APP = Path("etc/service.conf")
+UPGRADE = ["upgrade", APP, "v2"]
+UNDO = ["undo", APP]
+
+# The kernel's form of user::rw-, user:1234:r--, group::---, mask::r--, other::---.
+NO_ID = 0xFFFFFFFF
+ENTRIES = [(1, 6, NO_ID), (2, 4, 1234), (4, 0, NO_ID), (16, 4, NO_ID), (32, 0, NO_ID)]
+ACL = struct.pack("<I", 2) + b"".join(struct.pack("<HHI", *entry) for entry in ENTRIES)
+
+
+def skip(reason):
+    Path(os.environ["SKIP_FILE"]).write_text(reason)
+    sys.exit(0)
+
+
+def without(capability):
+    return ["setpriv", f"--bounding-set=-{capability}"]
+
+
+def failing(injection):
+    return ["strace", "-f", "-otrace", f"-einject={injection}"]
+
+
+def access():
+    stat = APP.stat()
+    acl = os.getxattr(APP, ACCESS_ACL) if ACCESS_ACL in os.listxattr(APP) else None
+    return stat.st_uid, stat.st_gid, oct(stat.st_mode), acl
+
+
+def files():
+    return {path: path.read_bytes() for path in APP.parent.rglob("*") if path.is_file()}
+
+
+def set_acl(path, name):
+    try:
+        os.setxattr(path, name, ACL)
+    except OSError as error:
+        if error.errno != errno.ENOTSUP:
+            raise
+        skip("this disk has no ACLs")
+
+
+def attempt(command, wrapper, owner=(0, 0), mode=0o640, has_acl=False):
+    """Runs the command on a fresh file, checks the rule above, and returns the exit code."""
+    shutil.rmtree("etc", ignore_errors=True)
+    os.mkdir("etc")
+    shutil.copy("v1", APP)
+    subprocess.run([PROGRAM, "init", APP, "v1"], check=True)
+    if command == UNDO:
+        subprocess.run([PROGRAM, *UPGRADE], check=True, capture_output=True)
+
+    os.chown(APP, *owner)
+    if has_acl:
+        set_acl(APP, ACCESS_ACL)
+    APP.chmod(mode)
+
+    access_before, files_before = access(), files()
+    result = subprocess.run([*wrapper, PROGRAM, *command], capture_output=True, text=True)
+    where = (result, access_before, access())
+    assert access() == access_before, where
+    if result.returncode == 0:
+        assert APP.read_text() == Path("v1" if command == UNDO else "v2").read_text(), where
+    else:
+        assert (result.returncode, result.stdout) == (2, ""), where
+        assert str(APP) in result.stderr and files() == files_before, where
+    return result.returncode
+
+
+if os.getuid() != 0:
+    skip("only root can give a file away")
+
+for tool in ["setpriv --bounding-set=-chown true", "strace -o /dev/null true"]:
+    if subprocess.run(tool, shell=True, capture_output=True).returncode != 0:
+        skip(f"`{tool}` can't run here")
+
+Path("v1").write_text("a = 1\n")
+Path("v2").write_text("a = 2\n")
+
+for command in [UPGRADE, UNDO]:
+    assert attempt(command, without("chown"), owner=(0, 1234)) == 2
+    assert attempt(command, failing("fsetxattr:error=ENOSPC"), has_acl=True) == 2
