@@ -1,6 +1,7 @@
 #!/usr/bin/env python3
 # An upgrade or an undo keeps the file's owner, group, mode and ACL, or else it changes nothing.
 import errno
+import itertools
 import os
 import shutil
 import struct
@@ -10,7 +11,9 @@ from pathlib import Path
 
 PROGRAM = os.environ["PROGRAM"]
 ACCESS_ACL = "system.posix_acl_access"
+DEFAULT_ACL = "system.posix_acl_default"
 APP = Path("etc/service.conf")
+DRAFT = Path("etc/.service.conf.upconf-draft")
 UPGRADE = ["upgrade", APP, "v2"]
 UNDO = ["undo", APP]
 
@@ -30,7 +33,9 @@ def without(capability):
 
 
 def failing(injection):
-    return ["strace", "-f", "-otrace", f"-einject={injection}"]
+    """Makes a system call fail, where it's about the file or its draft."""
+    paths = [f"-P{path.absolute()}" for path in [APP, DRAFT]]
+    return ["strace", "-f", "-otrace", *paths, f"-einject={injection}"]
 
 
 def access():
@@ -52,7 +57,7 @@ def set_acl(path, name):
         skip("this disk has no ACLs")
 
 
-def attempt(command, wrapper, owner=(0, 0), mode=0o640, has_acl=False):
+def attempt(command, wrapper, owner=(0, 0), mode=0o640, has_acl=False, folder_has_acl=False):
     """Runs the command on a fresh file, checks the rule above, and returns the exit code."""
     shutil.rmtree("etc", ignore_errors=True)
     os.mkdir("etc")
@@ -64,6 +69,8 @@ def attempt(command, wrapper, owner=(0, 0), mode=0o640, has_acl=False):
     os.chown(APP, *owner)
     if has_acl:
         set_acl(APP, ACCESS_ACL)
+    if folder_has_acl:
+        set_acl(APP.parent, DEFAULT_ACL)  # A new file inherits this, and so gains a reader.
     APP.chmod(mode)
 
     access_before, files_before = access(), files()
@@ -91,3 +98,21 @@ Path("v2").write_text("a = 2\n")
 for command in [UPGRADE, UNDO]:
     assert attempt(command, without("chown"), owner=(0, 1234)) == 2
     assert attempt(command, failing("fsetxattr:error=ENOSPC"), has_acl=True) == 2
+
+# Whichever right the run lacks. With all of them, it has to go through.
+owners = [(0, 0), (0, 1234), (1234, 0), (1234, 2345)]
+for command, *file in itertools.product([UPGRADE, UNDO], owners, [0o644], [False, True]):
+    assert attempt(command, [], *file) == 0
+    for capability in ["chown", "fowner", "fsetid"]:
+        attempt(command, without(capability), *file)
+
+# Whichever call about permissions fails, once or from then on.
+calls = ["fchown", "fchmod", "fgetxattr", "flistxattr", "fsetxattr", "fremovexattr"]
+acls = [(False, False), (True, False), (False, True)]
+for command, call, acl, repeat in itertools.product([UPGRADE, UNDO], calls, acls, ["", "+"]):
+    for count in itertools.count(1):
+        wrapper = failing(f"{call}:error=EIO:when={count}{repeat}")
+        code = attempt(command, wrapper, (1234, 2345), 0o640, *acl)
+        if "INJECTED" not in Path("trace").read_text():
+            assert code == 0
+            break
