@@ -28,10 +28,11 @@
 11. An upgrade followed at once by its undo leaves my file byte for byte as it was, with the same
     remembered defaults and remembered edits.
 12. Running that upgrade again, with the same answers, gives the same file and report as the first time.
+13. An upgrade or an undo that succeeds keeps my file's owner, group, mode and ACL.
 
 These limits on them are accepted:
 - On a disk that can't swap files, such as NFS, an edit that's saved in the last instant is lost with
-  no warning (rule 1). So is a chmod between the last check and the swap, on any disk.
+  no warning (rule 1). So is a chmod between the last check and the swap, on any disk (rule 13).
 - A change to a record that has no checksum yet may go unnoticed (rule 1).
 - If a crash's draft was removed or changed and the file was edited too, the upgrade is taken as
   finished, which never replaces an edit. If it wasn't finished, the old values count as edits (rule 6).

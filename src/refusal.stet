@@ -11,6 +11,7 @@ pub type Refusal =
   | damaged(record: Text, folder: Text)
   | being_written(file: Text)
   | edited_meanwhile(file: Text)
+  | permissions_not_kept(file: Text)
   | late_edit(file: Text)
   | nothing_to_undo(file: Text)
   | edited_since_upgrade(file: Text)
@@ -30,6 +31,8 @@ pub Refusal is Shown {
         "a program has {file} open for writing; try again once it has finished"
       :edited_meanwhile(file) =>
         "{file} was edited during this run, so it was left alone; try again"
+      :permissions_not_kept(file) =>
+        "{file} was left alone, since this run couldn't keep its owner, group, mode and ACL"
       :late_edit(file) => "an edit was saved just as the new file went live, and isn't in it; "
         + "copy your changes from {file}, and then remove that file"
       :nothing_to_undo(file) => "there's nothing to undo for {file}"

@@ -14,6 +14,7 @@ import system
 import unix { Process }
 import ./checksum
 import ./ini
+import ./permissions
 import ./refusal { Refusal }
 
 // What the next upgrade, or an undo, has to know about the last one.
@@ -151,14 +152,13 @@ pub fn Store.remove_conflicts(self) { @state.remove(conflicts_name) }
 spec fn Store.is_ready_for_step(self, from: Str, to: Str, record: Record) -> Bool {
   record.pending is some(pending)
     and to == @live_name
-    and (any io.Folder.stage(_, _, draft, at, _, _, _) returned _ {
-      at == from and draft == pending.merged
-    })
+    and from == @draft_name()
+    and (any Store.write_draft(_, draft) returned _ { draft == pending.merged })
     and last Store.save(_, saved) returned _
     and saved == record
     and last Store.read_live returned live
     and live == pending.seen
-    and (after io.Folder.stage returned _ { Store.live_stamp called })
+    and (after Store.write_draft returned _ { Store.live_stamp called })
     and every Store.live_stamp returned stamp { stamp == pending.stamp }
 }
 
@@ -186,7 +186,7 @@ pub fn Store.advance(self, baseline: Baseline, next: Baseline, seen: [u8], merge
   }
 
   // The draft copies the live file's permissions, so the stamp that vouches for them comes first.
-  claim before io.Folder.stage { Store.live_stamp returned _ }
+  claim before Store.write_draft { Store.live_stamp returned _ }
 
   // If the file has nothing to change, the baseline still moves on, but only if the live file was
   // still as it had been seen.
@@ -204,7 +204,11 @@ pub fn Store.advance(self, baseline: Baseline, next: Baseline, seen: [u8], merge
     return @save(Record { baseline: next })
   }
 
-  @folder.stage(@live_name, merged, at: @draft_name())
+  @write_draft(merged) catch failure {
+    @folder.remove(@draft_name())
+    fail failure
+  }
+
   @folder.sync()
   @save(Record { baseline, pending })
   @put_draft_in_place(baseline, pending) catch failure {
@@ -213,6 +217,19 @@ pub fn Store.advance(self, baseline: Baseline, next: Baseline, seen: [u8], merge
   }
 
   _ = @recover()
+}
+
+fn Store.write_draft(self, merged: [u8]) {
+  // The library narrows the permissions that it can't copy, and doesn't fail.
+  draft = @folder.create_new(@draft_name(), replacing: @live_name)
+  draft.add(merged)
+  live = @folder.open(@live_name)
+  is_kept = (permissions.of(draft) == permissions.of(live)) catch _ { false }
+  if not is_kept {
+    fail Refusal.permissions_not_kept(@folder.name_of(@live_name))
+  }
+
+  draft.sync()
 }
 
 // A swap, unlike a rename, lets us see afterward that what we displaced was what we had merged.
