@@ -98,6 +98,8 @@ Path("v2").write_text("a = 2\n")
 for command in [UPGRADE, UNDO]:
     assert attempt(command, without("chown"), owner=(0, 1234)) == 2
     assert attempt(command, failing("fsetxattr:error=ENOSPC"), has_acl=True) == 2
+    for mode in [0o2664, 0o4755, 0o1644]:
+        assert attempt(command, [], mode=mode) == 0
 
 # Whichever right the run lacks. With all of them, it has to go through.
 owners = [(0, 0), (0, 1234), (1234, 0), (1234, 2345)]
