@@ -556,6 +556,39 @@ test "a file that I make private while its draft is written stays private" with 
   })
 }
 
+fn access() -> (Int, Int, Int) {
+  found = file_details.metadata("etc/app", follow: false) else panic("the live file is gone")
+  (found.user, found.group, found.mode)
+}
+
+fn give_access(user: u16, group: u16, mode: Int) {
+  file_details.chown("etc/app", user, group)
+  file_details.chmod("etc/app", mode)
+}
+
+test "an upgrade and its undo keep any owner, group and mode" (user: u16, group: u16, bits: u16)
+    with scenarios {
+  with_tracked_file(each(true, false), () => {
+    give_access(user, group, Int(bits & 0o7777) | 0o400)  // The file has to be readable.
+    before = access()
+    for command in ["upgrade etc/app v2", "undo etc/app"] {
+      expect run_command(command).exit_code == 0 and access() == before
+    }
+  })
+}
+
+test "whatever fails, the file keeps its owner, group and mode" with scenarios {
+  with_tracked_file(each(true, false), () => {
+    give_access(1234, 2345, 0o7750)
+    io.sync("etc/app")
+    _ = simulate(() => run_command("upgrade etc/app v2"))
+    scenarios.power_loss()
+    expect access() == (1234, 2345, 0o7750)
+    expect run_command("upgrade etc/app v2").exit_code == 0
+    expect (live(), access()) == (at_v2, (1234, 2345, 0o7750))
+  })
+}
+
 fn undone() -> CommandResult { CommandResult { stdout: "undone\n" } }
 
 fn nothing_to_undo() -> CommandResult {

@@ -103,7 +103,7 @@ for command in [UPGRADE, UNDO]:
 
 # Whichever right the run lacks. With all of them, it has to go through.
 owners = [(0, 0), (0, 1234), (1234, 0), (1234, 2345)]
-for command, *file in itertools.product([UPGRADE, UNDO], owners, [0o644], [False, True]):
+for command, *file in itertools.product([UPGRADE, UNDO], owners, [0o644, 0o7755], [False, True]):
     assert attempt(command, [], *file) == 0
     for capability in ["chown", "fowner", "fsetid"]:
         attempt(command, without(capability), *file)
@@ -114,7 +114,7 @@ acls = [(False, False), (True, False), (False, True)]
 for command, call, acl, repeat in itertools.product([UPGRADE, UNDO], calls, acls, ["", "+"]):
     for count in itertools.count(1):
         wrapper = failing(f"{call}:error=EIO:when={count}{repeat}")
-        code = attempt(command, wrapper, (1234, 2345), 0o640, *acl)
+        code = attempt(command, wrapper, (1234, 2345), 0o6750, *acl)
         if "INJECTED" not in Path("trace").read_text():
             assert code == 0
             break
