@@ -1,11 +1,24 @@
-// Finds out who may use a file.
+// Makes sure that a draft can be used by just those who could use the file that it replaces.
 import file_details
 import io
 import unix { FileInfo }
 
-pub data Permissions { user: Int, group: Int, mode: Int, acl: List<u8>?, nfs_acl: List<u8>? }
+data Permissions { user: Int, group: Int, mode: Int, acl: List<u8>?, nfs_acl: List<u8>? }
 
-pub fn of(file: io.File) -> Permissions {
+// The library leaves out a new file's set-ID and sticky bits, and narrows the permissions that it
+// can't copy. This adds those bits, and returns whether the two files then agree. A write can clear
+// them, so this comes after the last one.
+pub fn finish_copy(from: io.File, to: io.File) -> Bool {
+  (wanted, found) = (of(from), of(to))
+  if found == wanted { return true }
+
+  // Under another owner, group or ACL, the mode would give rights to someone else.
+  if (Permissions { ..found, mode: wanted.mode }) != wanted { return false }
+  file_details.set_metadata(to, mode: wanted.mode)
+  of(to) == wanted
+}
+
+fn of(file: io.File) -> Permissions {
   metadata = file_details.metadata_of(file)
   Permissions {
     user: metadata.user,

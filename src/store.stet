@@ -220,11 +220,10 @@ pub fn Store.advance(self, baseline: Baseline, next: Baseline, seen: [u8], merge
 }
 
 fn Store.write_draft(self, merged: [u8]) {
-  // The library narrows the permissions that it can't copy, and doesn't fail.
   draft = @folder.create_new(@draft_name(), replacing: @live_name)
   draft.add(merged)
   live = @folder.open(@live_name)
-  is_kept = (permissions.of(draft) == permissions.of(live)) catch _ { false }
+  is_kept = permissions.finish_copy(from: live, to: draft) catch _ { false }
   if not is_kept {
     fail Refusal.permissions_not_kept(@folder.name_of(@live_name))
   }
