@@ -37,3 +37,19 @@ finish
 crash -e inject=renameat2:error=EINVAL -e inject=renameat:signal=KILL:when=3
 rm "$draft"
 finish
+
+# With the draft gone and the file edited, a value that the killed upgrade would have written too is
+# still mine.
+rm -rf etc
+mkdir etc
+printf 'a = 1\nb = 1\n' | tee v1 > etc/app
+printf 'a = 2\nb = 2\n' > v2
+printf 'a = 3\nb = 2\n' > v3
+"$PROGRAM" init etc/app v1
+strace -f -o /dev/null -e inject=renameat2:signal=KILL "$PROGRAM" upgrade etc/app v2 2> err || true
+rm "$draft"
+sed -i 's/a = 1/a = 2/' etc/app
+code=0
+"$PROGRAM" upgrade etc/app v3 > out 2> err || code=$?
+[ "$code $(cat out)" = '1 conflict in a' ] || { echo "exit $code: $(cat out)"; exit 1; }
+printf 'a = 2\nb = 1\n' | cmp - etc/app
