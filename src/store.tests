@@ -103,6 +103,74 @@ test "removing or changing a crash's draft doesn't confuse the next upgrade" wit
   })
 }
 
+fn pair(a: Int, b: Int) -> Text { "a = {a}\nb = {b}\n" }
+
+type DraftFate = left | removed | changed
+
+// Kills an upgrade or an undo that takes both settings from 1 to 2, and then deals with its draft.
+// Returns whether that draft was needed to tell how far the run had got.
+fn kill_and_tamper(is_undo: Bool, fate: DraftFate) -> Bool {
+  (first, second) = if is_undo { (2, 1) } else { (1, 2) }
+  for path in ["etc/app", "v1"] { write_file(path, pair(first, first)) }
+  write_file("v2", pair(second, second))
+  expect run_command("init etc/app v1").exit_code == 0
+  if is_undo { expect run_command("upgrade etc/app v2").exit_code == 0 }
+  command = if is_undo { "undo etc/app" } else { "upgrade etc/app v2" }
+  _ = simulate(only: [:crash], () => run_command(command))
+  if read_file(draft_path) is none or fate == :left { return false }
+
+  if fate == :removed { scenarios.remove_file(draft_path) } else { write_file(draft_path, "# x\n") }
+  is_pending()
+}
+
+test "after a kill, a value that I change is asked about, whatever became of the draft"
+    with scenarios {
+  set_time_limit(120s)
+  with_files(() => {
+    can_swap = each(true, false)
+    main_host().edit_disk(disk => disk.supports_swaps = can_swap)
+    fate = each(DraftFate.all)
+    (a, b) = each((2, 1), (2, 2), (2, 7), (1, 1))
+    is_evidence_lost = kill_and_tamper(is_undo: each(false, true), fate)
+    was = if live() == pair(1, 1) { 1 } else { 2 }
+    if (a, b) == (was, was) { return }
+
+    // README.md gives these two limits. Each leaves just the files that an innocent history does.
+    if is_evidence_lost and fate == :removed {
+      if (a, b) == (1, 1) or (not can_swap and a != 1 and b != 1) { return }
+    }
+
+    write_file("etc/app", pair(a, b))
+    _ = run_command("defaults etc/app")  // This may set a changed draft aside.
+    io.remove("etc/.app.upconf-late-edit")
+
+    write_file("v3", pair(3, 3))
+    result = run_command("upgrade etc/app v3")
+    expect result.exit_code == 1 and live() == pair(a, b)
+    for (name, value) in [("a", a), ("b", b)] {
+      is_asked = result.stdout.contains("conflict in {name}\n")
+      if value != was or is_evidence_lost {
+        expect is_asked
+      } else if can_swap or (a != 1 and b != 1) {
+        expect not is_asked
+      }
+    }
+  })
+}
+
+test "after a kill, a value that I set where the upgrade kept mine is asked about" with scenarios {
+  with_tracked_file(true, () => {
+    write_file("next", v2.replace("debug = no", "debug = some"))
+    _ = simulate(only: [:crash], () => run_command("upgrade etc/app next"))
+    if live() != at_v1 { return }
+
+    // I had deleted this setting, so the upgrade would only have changed its default.
+    io.remove("etc/.app.upconf-draft")
+    write_file("etc/app", at_v1 + "debug = some\n")
+    expect run_command("upgrade etc/app v2").stdout == "conflict in debug\n"
+  })
+}
+
 test "an edit during an upgrade is never lost in silence" with scenarios {
   with_tracked_file(true, () => {
     operation = each(1..=150)
