@@ -34,9 +34,9 @@ These limits on them are accepted:
 - On a disk that can't swap files, such as NFS, an edit that's saved in the last instant is lost with
   no warning (rule 1). So is a chmod between the last check and the swap, on any disk (rule 13).
 - A change to a record that has no checksum yet may go unnoticed (rule 1).
-- If a crash's draft was removed or changed and the file was edited too, the upgrade is taken as
-  finished, which never replaces an edit. If it wasn't finished, the old values count as edits (rule 6).
-  The same goes for an undo, and the upgrade's values.
+- If a crash's draft was removed or changed and the file was edited too, whatever the killed upgrade or
+  undo would have changed counts as my edit (rules 3 and 6). README.md's "After a kill" has that rule,
+  and the cases in which an edit can't be seen (rule 1).
 
 ## Other rules that a user would notice
 - An indented line such as `bar>=2` is the setting `bar>`, even if it was meant to go on from above.
@@ -108,6 +108,9 @@ These limits on them are accepted:
   recovery from a crash. Versions from before the checksum then take it for damaged.
 - Restoring an older copy of the file doesn't by itself restore its defaults, so its differences count
   as edits.
+- A setting that a killed run in doubt would have renamed counts as my edit under both names, so
+  following that rename again is a fold, and asks.
+- Copying a crash's draft over the file is an edit. Moving it there finishes the upgrade.
 - If a crash left the file untouched, its draft is dropped, along with any change that was made to it.
 - A crash is recovered from before new defaults are refused as empty, since that decides which defaults
   are remembered.

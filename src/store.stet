@@ -6,13 +6,14 @@
 // 3. The draft and the live file swap places. This is the step.
 // 4. The record is saved with the new baseline alone, and the displaced file is removed.
 // After a crash, the live file tells whether step 3 happened, unless someone has edited it since.
-// Then what the draft holds tells us.
+// Then what the draft holds tells us. If someone has tampered with both, the step is in doubt.
 import bytes { Bytes }
 import file_details
 import io
 import system
 import unix { Process }
 import ./checksum
+import ./doubt
 import ./ini
 import ./permissions
 import ./refusal { Refusal }
@@ -36,6 +37,9 @@ pub data LastUpgrade {
 // Changes when a file is written or replaced, even with the same contents, or gets new permissions.
 data Stamp { inode: Int, changed: system.FileTime }
 
+// Changes when a file is written or replaced, but not when it's renamed.
+data Identity { inode: Int, modified: system.FileTime }
+
 // `seen` is the live file that `merged` was made from. In a saved record, they always differ.
 data Pending {
   seen: List<u8>,
@@ -43,7 +47,11 @@ data Pending {
   next: Baseline,
   is_by_rename: Bool = false,
   stamp: Stamp? = none,  // the live file's, before the step
+  draft: Identity? = none,
 }
+
+// Whether a pending upgrade's draft went live.
+type Outcome = dropped | landed | in_doubt
 
 data Record { baseline: Baseline, pending: Pending? = none }
 
@@ -153,7 +161,7 @@ spec fn Store.is_ready_for_step(self, from: Str, to: Str, record: Record) -> Boo
   record.pending is some(pending)
     and to == @live_name
     and from == @draft_name()
-    and (any Store.write_draft(_, draft) returned _ { draft == pending.merged })
+    and (any Store.write_draft(_, contents) returned _ { contents == pending.merged })
     and last Store.save(_, saved) returned _
     and saved == record
     and last Store.read_live returned live
@@ -167,17 +175,21 @@ pub fn Store.advance(self, baseline: Baseline, next: Baseline, seen: [u8], merge
   // The step is taken only once the draft and both baselines have been saved, and only if the live
   // file was still as it had been seen.
   claim before io.Folder.swap(_, from, to, _) {
-    last Store.live_stamp returned stamp and @is_ready_for_step(from, to, Record {
-      baseline,
-      pending: Pending { seen, merged, next, stamp },
-    })
+    last Store.live_stamp returned stamp
+      and last Store.write_draft returned draft
+      and @is_ready_for_step(from, to, Record {
+        baseline,
+        pending: Pending { seen, merged, next, stamp, draft },
+      })
   }
 
   claim before io.Folder.rename(_, from, to, _) {
-    last Store.live_stamp returned stamp and @is_ready_for_step(from, to, Record {
-      baseline,
-      pending: Pending { seen, merged, next, is_by_rename: true, stamp },
-    })
+    last Store.live_stamp returned stamp
+      and last Store.write_draft returned draft
+      and @is_ready_for_step(from, to, Record {
+        baseline,
+        pending: Pending { seen, merged, next, is_by_rename: true, stamp, draft },
+      })
   }
 
   // An upgrade that has something to change doesn't succeed without taking the step.
@@ -198,13 +210,13 @@ pub fn Store.advance(self, baseline: Baseline, next: Baseline, seen: [u8], merge
     merged != seen or (last Store.read_live returned live and live == seen)
   }
 
-  pending = Pending { seen, merged, next, stamp: @live_stamp() }
+  var pending = Pending { seen, merged, next, stamp: @live_stamp() }
   if merged == seen {
     @check_unchanged(pending)
     return @save(Record { baseline: next })
   }
 
-  @write_draft(merged) catch failure {
+  pending.draft = @write_draft(merged) catch failure {
     @folder.remove(@draft_name())
     fail failure
   }
@@ -219,7 +231,7 @@ pub fn Store.advance(self, baseline: Baseline, next: Baseline, seen: [u8], merge
   _ = @recover()
 }
 
-fn Store.write_draft(self, merged: [u8]) {
+fn Store.write_draft(self, merged: [u8]) -> Identity {
   draft = @folder.create_new(@draft_name(), replacing: @live_name)
   draft.add(merged)
   live = @folder.open(@live_name)
@@ -229,6 +241,11 @@ fn Store.write_draft(self, merged: [u8]) {
   }
 
   draft.sync()
+  identity(file_details.metadata_of(draft))
+}
+
+fn identity(metadata: unix.Metadata) -> Identity {
+  Identity { inode: metadata.inode, modified: metadata.modified }
 }
 
 // A swap, unlike a rename, lets us see afterward that what we displaced was what we had merged.
@@ -254,8 +271,12 @@ fn Store.recover(self) -> Baseline? {
   claim if succeeds and result is some(current) {
     last Store.load returned some(loaded) and match loaded.pending {
       none => current == loaded.baseline and Store.save never called
-      some(upgrade) => last Store.has_landed returned is_live
-        and current == (if is_live { upgrade.next } else { loaded.baseline })
+      some(upgrade) => last Store.outcome returned outcome
+        and current == match outcome {
+          :dropped => loaded.baseline
+          :landed => upgrade.next
+          :in_doubt => doubt.baseline(loaded.baseline, upgrade.next, upgrade.seen, upgrade.merged)
+        }
         and last Store.save(_, saved) returned _
         and saved == Record { baseline: current }
     }
@@ -273,7 +294,12 @@ fn Store.recover(self) -> Baseline? {
   record = try @load()
   var baseline = record.baseline
   if record.pending is some(pending) {
-    baseline = if @has_landed(pending) { pending.next } else { baseline }
+    match @outcome(pending) {
+      :dropped => {}
+      :landed => baseline = pending.next
+      :in_doubt => baseline = doubt.baseline(baseline, pending.next, pending.seen, pending.merged)
+    }
+
     @save(Record { baseline })
   }
 
@@ -284,25 +310,41 @@ fn Store.recover(self) -> Baseline? {
   baseline
 }
 
-// Whether the draft went live. If the file that it displaced has an edit that the merge didn't see,
-// or may still get one, this sets that file aside.
-fn Store.has_landed(self, pending: Pending) -> Bool {
+// If the file that the draft displaced has an edit that the merge didn't see, or may still get one,
+// this sets that file aside.
+fn Store.outcome(self, pending: Pending) -> Outcome {
   live = read_if_present(@folder, @live_name)
-  if live == pending.seen and @live_stamp() == pending.stamp { return false }
+  if live == pending.seen and @live_stamp() == pending.stamp { return :dropped }
 
+  // The bytes alone don't show this, since an edit can give the same ones.
+  is_draft_live = live == pending.merged
+    and file_details.metadata_in(@folder, @live_name) is some(metadata)
+    and identity(metadata) == pending.draft
   is_being_written = @folder.is_open_for_writing(@draft_name()) == true
   draft = read_if_present(@folder, @draft_name()) else {
-    // A swap leaves a file there, so someone has tidied it away, and the live file is our only
-    // clue.
-    return pending.is_by_rename or @read_live() != pending.seen
+    return if is_draft_live { :landed } else { @outcome_without_draft(pending) }
   }
 
-  if draft == pending.merged { return live == pending.merged }
+  if draft == pending.merged {
+    return if is_draft_live { :landed } else { :dropped }
+  }
+
   if draft != pending.seen or is_being_written {
     @folder.rename_new(@draft_name(), @late_edit_name())
   }
 
-  true
+  if draft == pending.seen or is_draft_live { :landed } else { :in_doubt }
+}
+
+// A swap leaves a file where the draft was, so someone has tidied it away. A rename leaves none, so
+// that only has to be suspected if the live file hasn't moved on.
+fn Store.outcome_without_draft(self, pending: Pending) -> Outcome {
+  live = @read_live()
+  if pending.is_by_rename {
+    if doubt.looks_finished(live, pending.seen, pending.merged) { :landed } else { :in_doubt }
+  } else {
+    if live == pending.seen { :dropped } else { :in_doubt }
+  }
 }
 
 fn read_if_present(folder: io.Folder, name: Str) -> List<u8>? {

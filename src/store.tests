@@ -158,7 +158,8 @@ test "after a kill, a value that I change is asked about, whatever became of the
   })
 }
 
-test "after a kill, a value that I set where the upgrade kept mine is asked about" with scenarios {
+test "after a kill, a setting that I bring back with its new default is asked about"
+    with scenarios {
   with_tracked_file(true, () => {
     write_file("next", v2.replace("debug = no", "debug = some"))
     _ = simulate(only: [:crash], () => run_command("upgrade etc/app next"))
@@ -167,7 +168,8 @@ test "after a kill, a value that I set where the upgrade kept mine is asked abou
     // I had deleted this setting, so the upgrade would only have changed its default.
     io.remove("etc/.app.upconf-draft")
     write_file("etc/app", at_v1 + "debug = some\n")
-    expect run_command("upgrade etc/app v2").stdout == "conflict in debug\n"
+    write_file("later", v2.replace("debug = no", "debug = all"))
+    expect run_command("upgrade etc/app later").stdout == "conflict in debug\n"
   })
 }
 
