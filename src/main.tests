@@ -201,6 +201,17 @@ test "a bad list of renames stops the upgrade" with scenarios {
   })
 }
 
+test "a second list of renames is refused, so that it can't cancel the first" with scenarios {
+  with_tracked_file(() => {
+    write_file("v3", "port = 80\nthreads = 2\nverbose = no\n")
+    write_file("r1", "debug -> verbose\n")
+    write_file("r2", "workers -> threads\n")
+    options = each("--renames r1 --renames r2", "--renames=r1 --preview --renames=r1")
+    result = run_harmless("upgrade app v3 {options}")
+    expect (result.exit_code, result.stdout) == (2, "") and result.stderr.contains("--renames")
+  })
+}
+
 fn upgrade_to(defaults: Str, options: Str = "") -> CommandResult {
   write_file("next", defaults)
   run_command("upgrade app next{options}")
