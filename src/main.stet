@@ -368,6 +368,6 @@ fn run(command: Command) -> u8 {
 }
 
 pub fn main() -> u8 {
-  options = cli.read<Options>("upconf") catch e { return cli.report(e) }
+  options = cli.read<Options>("upconf", reject_repeats: true) catch e { return cli.report(e) }
   run(options.command) catch e { io.report(exit_trouble, "upconf: {e}") }
 }

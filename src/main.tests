@@ -212,6 +212,12 @@ test "a second list of renames is refused, so that it can't cancel the first" wi
   })
 }
 
+test "a flag may be repeated" with scenarios {
+  with_tracked_file(() => {
+    expect run_harmless("upgrade app v2 --preview --preview") == CommandResult { stdout: upgraded }
+  })
+}
+
 fn upgrade_to(defaults: Str, options: Str = "") -> CommandResult {
   write_file("next", defaults)
   run_command("upgrade app next{options}")
