@@ -818,3 +818,27 @@ test "an undo and another run at once act as if one ran after the other" with sc
     check_concurrent(first, second)
   })
 }
+
+const noted_v1 = "[web]\nport = 80\nold = 1\n"
+const noted_v2 = "[web]\nport = 8080\n\n"
+const noted = "[web]\nport = 80\n# still needed?\nold = 1\n"
+
+fn with_noted_file(scene: fn()) {
+  with_files(() => {
+    write_file("app", noted)
+    write_file("v1", noted_v1)
+    write_file("v2", noted_v2)
+    expect run_command("init app v1") == CommandResult {}
+    scene()
+  })
+}
+
+test "repeating a refresh changes nothing, and one undo takes it back" with scenarios {
+  with_noted_file(() => {
+    expect run_command("upgrade app v2 --refresh")
+      == CommandResult { stdout: "updated [web] port\nremoved [web] old\n" }
+    expect run_harmless("upgrade app v2 --refresh --preview").stdout == read_file("app")
+    expect run_harmless("upgrade app v2 --refresh") == CommandResult {}
+    expect_undo_restores(noted, noted_v1)
+  })
+}
