@@ -1,9 +1,12 @@
 // Compares a refresh with a slow model, which asks the ticket's rules about one line at a time.
 // The values come from a plain upgrade. Renames are left to history.tests and refresh.tests.
+import io
 import random
+import server/scenarios { CommandResult, read_file, run_command, write_file }
 import ./conflicts { Answers }
 import ./ini
 import ./lineup { Previous, Release }
+import ./main as program
 import ./renames { Renames }
 import ./samples { values_in }
 import ./upgrade
@@ -316,4 +319,48 @@ test "a refresh matches the model" (seed: u64) {
   for size in 0..24 {
     compare(List.filled_by(size, _ => draw_line(edit rng)), answer)
   }
+}
+
+fn saved_files() -> List<List<u8>?> {
+  ["app", ".app.upconf/record"].map(path => scenarios.read_file_bytes(path))
+}
+
+fn repeat_and_undo(drawn: [Drawn], command: Str, answer: Str) {
+  was = file_of(without_repeats(drawn.filter(line => line.in_was)), their_space).bytes()
+  now = file_of(without_repeats(drawn.filter(line => line.in_now)), their_space).bytes()
+  local = file_of(without_repeats(drawn.filter(line => line.in_local)), my_space).bytes()
+
+  // The first line makes the new defaults differ from the old, and never blank.
+  for (path, text) in [("app", local), ("v1", was), ("v2", concat(["# v2\n", now]))] {
+    write_file(path, text)
+  }
+
+  io.remove_tree(".app.upconf")
+  expect run_command("init app v1") == CommandResult {}
+  if run_command(command).exit_code != 0 {
+    path = ".app.upconf/conflicts"
+    list = read_file(path) else panic("there's no list of conflicts")
+    write_file(path, list.replace("\n? ", "\n{answer} "))
+    expect run_command(command).exit_code == 0
+  }
+
+  upgraded = saved_files()
+  expect run_command("{command} --preview").stdout == read_file("app")
+  expect run_command(command) == CommandResult {} and saved_files() == upgraded
+  expect run_command("undo app").exit_code == 0
+  expect io.read("app") == local and run_command("defaults app").stdout.bytes == was
+}
+
+test "repeating any upgrade changes nothing, and one undo takes it back" (seed: u64)
+    with scenarios {
+  scenarios.run(program.main, autostart: false, () => {
+    var rng = random.new(seed)
+    for size in 0..24 {
+      drawn = List.filled_by(size, _ => draw_line(edit rng))
+      answer = if rng.below(2) == 0 { "keep" } else { "take" }
+      for options in ["", " --refresh"] {
+        repeat_and_undo(drawn, "upgrade app v2{options}", answer)
+      }
+    }
+  })
 }
