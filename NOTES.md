@@ -29,6 +29,7 @@
     remembered defaults and remembered edits.
 12. Running that upgrade again, with the same answers, gives the same file and report as the first time.
 13. An upgrade or an undo that succeeds keeps my file's owner, group, mode and ACL.
+14. Repeating an upgrade at once changes nothing, and one undo still takes it back.
 
 These limits on them are accepted:
 - On a disk that can't swap files, such as NFS, an edit that's saved in the last instant is lost with
@@ -83,8 +84,10 @@ These limits on them are accepted:
   - A section that only a rename names comes after my own.
   - A header counts as removed if the remembered defaults have it and my file doesn't. That includes a
     section with no settings that came in a plain upgrade, which adds no such header.
-  - The rules read my file as it stands, so repeating a refresh can move a line past blank lines, if the
-    first one left it at the start of the file or the end of a section.
+  - The rules read my file as it stands, so after an edit or with other defaults, a refresh can move a
+    line that an earlier one left at the start of the file or the end of a section. So can the first
+    repeat of a refresh that was made before the record said which upgrades were refreshes.
+  - It's a repeat if it has the same defaults and nothing to report, whichever renames it's given.
   - A repeated header in my file is refused before any conflict is listed.
 - If renames fold several settings into one, and any of them was edited, that's a conflict unless all
   were deleted. `keep` keeps every line, under the new name. A deleted setting counts as one of them,

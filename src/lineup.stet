@@ -4,7 +4,11 @@ import ./merge { Setting }
 import ./renames { Renames }
 
 // What the last upgrade left.
-pub data Previous { defaults: Document, hidden_edits: List<Name> = [] }
+pub data Previous {
+  defaults: Document,
+  hidden_edits: List<Name> = [],
+  is_refreshed: Bool = false,  // whether it was a refresh, and the local file is as it left it
+}
 
 // What a version of the package ships.
 pub data Release { defaults: Document, renames: Renames }

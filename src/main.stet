@@ -241,6 +241,9 @@ fn upgrade_file(file: cli.File, release: Release, options: Upgrade) -> (upgrade.
       // An earlier version accepted `dir = x #or C:\`, and nobody can mend a remembered line.
       defaults: parse("the remembered defaults", baseline.defaults, allows_backslash: true),
       hidden_edits: baseline.hidden_edits,
+      is_refreshed: baseline.last_upgrade is some(last)
+        and last.is_refresh
+        and last.new_file == seen,
     }
 
     // A pipe whose writer failed looks like a release that drops every setting.
@@ -257,7 +260,14 @@ fn upgrade_file(file: cli.File, release: Release, options: Upgrade) -> (upgrade.
 
     match plan {
       :ready(merged) => {
-        next = undo.next_baseline(baseline, release.defaults.bytes(), seen, list, merged)
+        next = undo.next_baseline(
+          baseline,
+          release.defaults.bytes(),
+          seen,
+          list,
+          merged,
+          options.refresh,
+        )
         state.advance(baseline, next, seen, merged.bytes)
         state.remove_conflicts()
       }

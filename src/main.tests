@@ -842,3 +842,31 @@ test "repeating a refresh changes nothing, and one undo takes it back" with scen
     expect_undo_restores(noted, noted_v1)
   })
 }
+
+test "a refresh after a plain upgrade, an edit or a new rename is an upgrade of its own"
+    with scenarios {
+  with_noted_file(() => {
+    write_file("app", "[web]\nport=80\nold = 1\nmine = 1\n")
+    write_file("moved", "[web] mine -> [web] ours\n")
+    (first, edit_to, second, key) = each(
+      ("", "port=8080", "", "mine"),
+      (" --refresh", "port=8080", "", "mine"),
+      (" --refresh", "port = 8080", " --renames moved", "ours"),
+    )
+
+    expect run_command("upgrade app v2{first}").exit_code == 0
+    before = io.read_text("app").replace("port = 8080", edit_to)
+    write_file("app", before)
+    expect run_command("upgrade app v2 --refresh{second}").exit_code == 0
+    expect_state("[web]\nport = 8080\n{key} = 1\n\n", noted_v2)
+    expect_undo_restores(before, noted_v2)
+  })
+}
+
+test "a second refresh brings new comments, though no value changes" with scenarios {
+  with_noted_file(() => {
+    expect upgrade_to("# one\n{noted_v1}", " --refresh") == CommandResult {}
+    expect upgrade_to("# two\n{noted_v1}", " --refresh") == CommandResult {}
+    expect read_file("app") == "# two\n{noted}"
+  })
+}

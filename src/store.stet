@@ -32,6 +32,7 @@ pub data LastUpgrade {
   old_defaults: List<u8>,
   old_hidden_edits: List<ini.Name>,
   used_answers: List<u8> = [],  // the list of conflicts, as the upgrade found it
+  is_refresh: Bool = false,
 }
 
 // Changes when a file is written or replaced, even with the same contents, or gets new permissions.

@@ -17,6 +17,7 @@ pub fn next_baseline(
   seen: [u8],
   used_answers: [u8],
   merged: Merged,
+  is_refresh: Bool,
 ) -> Baseline {
   claim result.defaults == defaults and result.hidden_edits == merged.hidden_edits
   claim if merged.bytes == seen and remembers_the_same(current, result) {
@@ -28,6 +29,7 @@ pub fn next_baseline(
       and upgraded.old_defaults == current.defaults
       and upgraded.old_hidden_edits == current.hidden_edits
       and upgraded.used_answers == used_answers
+      and upgraded.is_refresh == is_refresh
   }
 
   is_idle = merged.bytes == seen
@@ -42,6 +44,7 @@ pub fn next_baseline(
       old_defaults: current.defaults,
       old_hidden_edits: current.hidden_edits,
       used_answers,
+      is_refresh,
     }
   }
 
@@ -74,9 +77,10 @@ pub proof fn undo_reverses_upgrade(
   file: [u8],
   answers: [u8],
   merged: Merged,
+  is_refresh: Bool,
   name: Str,
 ) {
-  claim if next_baseline(before, defaults, file, answers, merged) returns next
+  claim if next_baseline(before, defaults, file, answers, merged, is_refresh) returns next
       and (merged.bytes != file or not remembers_the_same(before, next)) {
     next.last_upgrade is some(upgraded)
       and take_back(upgraded, merged.bytes, name) returns restored

@@ -4,7 +4,7 @@ fn names(keys: Str) -> List<Name> {
 
 fn upgraded(current: Baseline, defaults: Str, seen: Str, file: Str, edits: Str) -> Baseline {
   merged = Merged { bytes: file.bytes, changes: [], hidden_edits: names(edits) }
-  next_baseline(current, defaults, seen, "answers for {seen}", merged)
+  next_baseline(current, defaults, seen, "answers for {seen}", merged, is_refresh: false)
 }
 
 fn first() -> Baseline { Baseline { defaults: "v1", hidden_edits: names("a") } }

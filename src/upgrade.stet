@@ -218,11 +218,14 @@ fn carry_out(
     }
   }
 
+  // A refresh reads my file as it stands, so a second one could move what the first has placed.
+  is_repeat = previous.is_refreshed and release.defaults == previous.defaults and changes.is_empty()
   bytes = match layout {
     :mine => {
       renamed = rewrite.with_renames(local, release.renames)
       rewrite.with_defaults(renamed, release.defaults, replaced).bytes()
     }
+    :refreshed if is_repeat => local.bytes()
     :refreshed => refresh.refreshed(local, previous.defaults, release, decided).bytes()
   }
 
