@@ -870,3 +870,30 @@ test "a second refresh brings new comments, though no value changes" with scenar
     expect read_file("app") == "# two\n{noted}"
   })
 }
+
+test "a refresh brings a section with no settings that a plain upgrade left out" with scenarios {
+  with_files(() => {
+    (first, second) = ("[a]\nx=1\n", "[a]\nx=1\n[b]\n#y=1\n")
+    for path in ["app", "v1"] { write_file(path, first) }
+    expect run_command("init app v1") == CommandResult {}
+    expect upgrade_to(second) == CommandResult {} and read_file("app") == first
+    expect upgrade_to(second, " --refresh") == CommandResult {}
+    expect_state(second, second)
+  })
+}
+
+test "after an undo and a plain upgrade, a preview has the section that was left out"
+    with scenarios {
+  with_noted_file(() => {
+    for _ in 0..2 {
+      expect run_command("upgrade app v2 --refresh").exit_code == 0
+    }
+
+    expect_undo_restores(noted, noted_v1)
+    third = "[web]\nport = 443\nold = 1\n\n[tls]\n#cert = none\n"
+    expect upgrade_to(third) == CommandResult { stdout: "updated [web] port\n" }
+    expect run_harmless("upgrade app next --refresh --preview") == CommandResult {
+      stdout: "[web]\nport = 443\n# still needed?\nold = 1\n\n[tls]\n#cert = none\n",
+    }
+  })
+}
