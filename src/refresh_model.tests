@@ -146,7 +146,7 @@ fn Model.is_landmark(self, at: Int) -> Bool { @setting_stays(at) or @row_of(at) 
 fn Model.stays_out(self, row: Int) -> Bool {
   name = section_led(@rows, row) else section_at(@rows, row) else return false
   row < @now.size
-    and header_of(@was, name) is not none
+    and lines_under(@was, name).any(at => @was[at] is :setting(_, _, _))
     and header_of(@local, name) is none
     and Word.all.all(key => @values(name, key).is_empty())
 }
@@ -318,6 +318,29 @@ test "a refresh matches the model" (seed: u64) {
   var rng = random.new(seed)
   for size in 0..24 {
     compare(List.filled_by(size, _ => draw_line(edit rng)), answer)
+  }
+}
+
+fn merged_file(
+  was: ini.Document,
+  now: ini.Document,
+  file: ini.Document,
+  layout: upgrade.Layout,
+) -> ini.Document {
+  release = Release { defaults: now, renames: Renames() }
+  :ready(merged) =
+    upgrade.plan(Previous { defaults: was }, release, file, Answers(), layout) else panic("blocked")
+  ini.parse(merged.bytes)
+}
+
+test "if I never edit my file, a refresh after a plain upgrade has every section" (seed: u64) {
+  var rng = random.new(seed)
+  for size in 0..24 {
+    drawn = List.filled_by(size, _ => draw_line(edit rng))
+    was = file_of(without_repeats(drawn.filter(line => line.in_was)), their_space)
+    now = file_of(without_repeats(drawn.filter(line => line.in_now)), their_space)
+    plain = merged_file(was, now, was, :mine)
+    expect merged_file(now, now, plain, :refreshed).section_names().has_all(now.section_names())
   }
 }
 
