@@ -82,8 +82,7 @@ These limits on them are accepted:
   - A blank line that's already there counts as the one before a section that the defaults lack, or as
     one above the lines that end a section. No blank line is added for a section that opens the file.
   - A section that only a rename names comes after my own.
-  - A header counts as removed if the remembered defaults have it and my file doesn't. That includes a
-    section with no settings that came in a plain upgrade, which adds no such header.
+  - A header counts as removed if the remembered defaults have a setting under it, and my file lacks it.
   - The rules read my file as it stands, so after an edit or with other defaults, a refresh can move a
     line that an earlier one left at the start of the file or the end of a section. So can the first
     repeat of a refresh that was made before the record said which upgrades were refreshes.

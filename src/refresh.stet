@@ -21,7 +21,7 @@ pub fn refreshed(
 
   defaults = release.defaults
   mine = survey.of(local, remembered, release, decided)
-  removed = remembered.section_names().difference(local.section_names())
+  removed = removed_sections(local, remembered)
   var theirs = frame.of(defaults, decided, mine.remarks, removed)
   ending = rewrite.usual_ending(defaults).bytes
   for header in mine.own_headers {
@@ -44,6 +44,12 @@ pub fn refreshed(
 
   out.fill_gap(theirs.rows.size)
   Document { has_byte_order_mark: defaults.has_byte_order_mark, lines: out.lines }
+}
+
+// A plain upgrade adds no header for a section with no settings, so lacking one shows no removal.
+fn removed_sections(local: Document, remembered: Document) -> Set<List<u8>> {
+  with_settings = Set.of(remembered.settings().map((name, _) => name.section))
+  remembered.section_names().difference(local.section_names()).intersection(with_settings)
 }
 
 data Writer {

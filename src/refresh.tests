@@ -48,6 +48,11 @@ test "a section whose header I removed stays out, unless it gains a setting" {
   expect outcome(was, was.replace("a = 1", "a = 1\nb = 2"), local) == was.replace("a = 1", "b = 2")
 }
 
+test "a section with no settings in the remembered defaults never counts as removed" {
+  stock = "[s]\na = 1\n[t]\n#b = 1\n"
+  expect outcome(stock, stock, "[s]\na = 1\n") == stock
+}
+
 test "my sections come last, each after one blank line, and a dropped one goes" {
   local = "[z]\n[dropped]\n# old\na = 1\n[y] # why\n[s]\n"
   was = "[dropped]\n# old\na = 1\n[y]\n[s]\n"
@@ -85,7 +90,7 @@ test "a comment goes above the next landmark, or else at the end of the file" {
 }
 
 test "comments at the end of the file and of its last section keep my order" {
-  was = "a = 1\nb = 1\n[s]\n"
+  was = "a = 1\nb = 1\n[s]\nc = 1\n"
   expect outcome(was, each("a = 1\n", "a = 1\n[s]\n"), "a = 1\n# one\nb = 1\n# two")
     == "a = 1\n# one\n# two\n"
 }
