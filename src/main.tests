@@ -62,6 +62,23 @@ test "init refuses what it can't use, and remembers nothing" with scenarios {
   })
 }
 
+test "init refuses a name that's too long to be upgraded, and makes nothing" with scenarios {
+  with_files(() => {
+    name = "n".repeat(240)
+    write_file(name, v1)
+    expect run_command("init {name} v1").exit_code == 2
+    expect not io.exists("./.{name}.upconf")
+  })
+}
+
+test "every command says that a folder is a folder" with scenarios {
+  with_files(() => {
+    write_file("site/readme.txt", "not settings\n")
+    expect run_command(each("init site v1", "upgrade site v2", "undo site", "defaults site"))
+      == refusal("\"site\": it's a folder")
+  })
+}
+
 test "a damaged record is reported, and not replaced" with scenarios {
   with_tracked_file(() => {
     write_file(".app.upconf/record", "junk")
