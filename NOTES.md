@@ -102,7 +102,8 @@ These limits on them are accepted:
 - If a finished upgrade's report can't be printed, the run exits with 2, and the upgrade stands. A
   blocked one still exits with 1, unless a closed pipe ends it by SIGPIPE. An undo that can't print `undone`
   also exits with 2, and stands.
-- A file's name can have up to 237 bytes, since the names beside it are longer.
+- `init` refuses a file whose name has over 237 bytes, since the names beside it are longer. For a link,
+  that's the name that it leads to.
 - A missing file is an error, and is never created. So is naming the file as its own defaults.
 - `init` can be repeated with the same defaults, but never replaces them. To start over, remove
   `.FILE.upconf`.

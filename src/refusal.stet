@@ -5,6 +5,7 @@ pub type Refusal =
   | bad_line(file: Text, number: Int, reason: Text)
   | own_defaults(file: Text)
   | empty_defaults
+  | long_name(file: Text, max_bytes: Int)
   | not_tracked(file: Text)
   | already_tracked(file: Text)
   | foreign_folder(folder: Text)
@@ -22,6 +23,7 @@ pub Refusal is Shown {
       :bad_line(file, number, reason) => "{file}:{number}: {reason}"
       :own_defaults(file) => "the defaults have to be the package's own copy, and not {file} itself"
       :empty_defaults => "the new defaults are empty; if that's meant, put a comment in them"
+      :long_name(file, max_bytes) => "the name of {file} is too long; it can have {max_bytes} bytes"
       :not_tracked(file) => "{file} has no remembered defaults; run `upconf init` first"
       :already_tracked(file) => "{file} already has other defaults; use `upconf upgrade`"
       :foreign_folder(folder) => "{folder} belongs to another user, so it can't be trusted"

@@ -70,9 +70,13 @@ fn state_name(live_name: Str) -> Text { ".{live_name}.upconf" }
 fn Store.draft_name(self) -> Text { ".{@live_name}.upconf-draft" }
 fn Store.late_edit_name(self) -> Text { ".{@live_name}.upconf-late-edit" }
 
+// That last name adds 18 bytes, and Linux allows 255.
+const max_name_bytes = 237
+
 // If `file` is a symbolic link, this is about the file that it leads to, so that the link survives.
 fn with_place<T: Owned, E>(file: Path, work: fn(io.Folder, Str) -> T fails E) -> T {
   stat = io.stat(file) else fail io.error(file, :missing)
+  if stat.kind is :folder { fail io.error(file, :is_folder) }
   if stat.kind is not :file { fail io.error(file, :not_file) }
   file_details.with_parent(file_details.resolve_link(file), (folder, name) => work(folder, name))
 }
@@ -99,6 +103,10 @@ fn Store.new(folder: io.Folder, live_name: Str) -> Store {
 // Starts to remember these defaults for the file. It's safe to repeat with the same ones.
 pub fn track(file: Path, defaults: [u8]) {
   with_place(file, (folder, name) => {
+    if system.raw_name_bytes(name).size > max_name_bytes {
+      fail Refusal.long_name(folder.name_of(name), max_name_bytes)
+    }
+
     folder.make_folders(state_name(name), mode: 0o700)
     store = Store(folder, name)
     baseline = store.recover() else Baseline { defaults }
