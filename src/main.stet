@@ -68,6 +68,10 @@ claim before upgrade.plan(previous, _, local, answers, _) {
     and local == file
     and previous.defaults == remembered
     and previous.hidden_edits == baseline.hidden_edits
+    and previous.is_refreshed
+      == (baseline.last_upgrade is some(upgraded)
+        and upgraded.is_refresh
+        and upgraded.new_file == live)
     and identical(answers, given)
 }
 
@@ -95,6 +99,8 @@ claim before store.Store.advance(_, baseline, next, seen, bytes) {
         and upgraded.old_hidden_edits == baseline.hidden_edits
         and last store.Store.read_conflicts returned list
         and upgraded.used_answers == list
+        and last upgrade.plan(_, _, _, _, layout) returned _
+        and upgraded.is_refresh == (layout is :refreshed)
     }
 }
 

@@ -9,6 +9,12 @@ data Permissions { user: Int, group: Int, mode: Int, acl: List<u8>?, nfs_acl: Li
 // can't copy. This adds those bits, and returns whether the two files then agree. A write can clear
 // them, so this comes after the last one.
 pub fn finish_copy(from: io.File, to: io.File) -> Bool {
+  claim if succeeds and result {
+    any of(draft) returned kept {
+      draft.name == to.name and any of(live) returned had { live.name == from.name and had == kept }
+    }
+  }
+
   (wanted, found) = (of(from), of(to))
   if found == wanted { return true }
 
@@ -19,6 +25,11 @@ pub fn finish_copy(from: io.File, to: io.File) -> Bool {
 }
 
 fn of(file: io.File) -> Permissions {
+  claim if succeeds {
+    last file_details.metadata_of returned found
+      and (result.user, result.group, result.mode) == (found.user, found.group, found.mode)
+  }
+
   metadata = file_details.metadata_of(file)
   Permissions {
     user: metadata.user,

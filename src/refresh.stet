@@ -48,6 +48,8 @@ pub fn refreshed(
 
 // A plain upgrade adds no header for a section with no settings, so lacking one shows no removal.
 fn removed_sections(local: Document, remembered: Document) -> Set<List<u8>> {
+  claim if local == remembered { result.is_empty() }
+
   with_settings = Set.of(remembered.settings().map((name, _) => name.section))
   remembered.section_names().difference(local.section_names()).intersection(with_settings)
 }

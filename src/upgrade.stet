@@ -64,6 +64,19 @@ spec fn is_bare_refresh(
   layout is :refreshed and local == previous.defaults and release.defaults.has_line_endings()
 }
 
+// Whether this refreshes a file that a refresh has just made, to the same defaults and settings.
+spec fn is_repeated_refresh(
+  previous: Previous,
+  release: Release,
+  layout: Layout,
+  merged: Merged,
+) -> Bool {
+  layout is :refreshed
+    and previous.is_refreshed
+    and release.defaults == previous.defaults
+    and merged.changes.size == 0
+}
+
 pub fn plan(
   previous: Previous,
   release: Release,
@@ -115,6 +128,10 @@ pub fn plan(
       and is_bare_refresh(previous, release, local, layout)
       and previous.hidden_edits.size == 0 {
     merged.bytes == release.defaults.text()
+  }
+
+  claim if result is :ready(merged) and is_repeated_refresh(previous, release, layout, merged) {
+    merged.bytes == local.text()
   }
 
   settings = lineup.compare(previous, release, local)
@@ -183,6 +200,8 @@ fn carry_out(
   } {
     result.bytes == release.defaults.text()
   }
+
+  claim if is_repeated_refresh(previous, release, layout, result) { result.bytes == local.text() }
 
   var decided = ini.Settings(), replaced = Set<Name>(), changes = List<Change>()
   var hidden_edits = List<Name>()
