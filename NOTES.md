@@ -1,13 +1,7 @@
 # Notes
 
 ## Open questions about the spec
-- What does an undo do if I've edited the file since the upgrade? Putting the old file back would lose
-  the edit (rules 1, 2 and 5), and the ticket gives no way to merge or to settle a conflict. So it's
-  refused if any byte differs from what the upgrade left, and works again once the edit is taken out.
-  That goes for an upgrade that changed only what's remembered too, since the old defaults could make
-  the edit pass for untouched. Should an undo carry later edits over instead?
-- Is restoring a backup such an edit? It's taken not to be, if the file is byte for byte as it was before
-  the upgrade. An undo then takes back just what's remembered, so the old values stop counting as edits.
+None.
 
 ## Rules that must always hold
 1. A value that I changed or added is never replaced or dropped unless I say so, even if another tool
@@ -92,6 +86,10 @@ These limits on them are accepted:
   were deleted. `keep` keeps every line, under the new name. A deleted setting counts as one of them,
   even after the package has dropped it. Changing an old name to its final one by hand is no fold.
 - An answer counts only while the three values that it was given for stay the same.
+- An undo is refused if any byte differs from what the upgrade left, and works again once the edit is
+  taken out. That goes for an upgrade that changed only what's remembered too.
+- A file that's restored byte for byte as it was before the upgrade isn't edited. An undo then takes back
+  just what's remembered, so the old values stop counting as edits.
 - An undo removes the list of conflicts if it's byte for byte the one that the undone upgrade found, as
   a crash can leave it. Any other stays, with its answers, such as a later, blocked upgrade's.
 - Versions from before `undo` take any record that this one has saved for damaged.
@@ -111,8 +109,8 @@ These limits on them are accepted:
   recovery from a crash. Versions from before the checksum then take it for damaged.
 - Restoring an older copy of the file doesn't by itself restore its defaults, so its differences count
   as edits.
-- A setting that a killed run in doubt would have renamed counts as my edit under both names, so
-  following that rename again is a fold, and asks.
+- When a killed run's changes count as my edits, a setting that it would have renamed counts under both
+  names. So following that rename again is a fold, and a conflict.
 - Copying a crash's draft over the file is an edit. Moving it there finishes the upgrade.
 - If a crash left the file untouched, its draft is dropped, along with any change that was made to it.
 - A crash is recovered from before new defaults are refused as empty, since that decides which defaults
