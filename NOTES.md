@@ -1,7 +1,10 @@
 # Notes
 
 ## Open questions about the spec
-None.
+- On a disk that can't swap, such as NFS, should any edit after a kill make the killed run's changes count
+  as mine? A removed draft looks just like a finished run there. For now they count only if one of them
+  still has its old value. Counting them always would protect the edit in which I make every change by
+  hand (rule 1), but would ask about untouched settings after an ordinary kill and edit (rules 3 and 6).
 
 ## Rules that must always hold
 1. A value that I changed or added is never replaced or dropped unless I say so, even if another tool
