@@ -1,43 +1,32 @@
 # Notes
 
-## Open questions about the spec
-- On a disk that can't swap, such as NFS, should any edit after a kill make the killed run's changes count
-  as mine? A removed draft looks just like a finished run there. For now they count only if one of them
-  still has its old value. Counting them always would protect the edit in which I make every change by
-  hand (rule 1), but would ask about untouched settings after an ordinary kill and edit (rules 3 and 6).
-
 ## Rules that must always hold
 1. A value that I changed or added is never replaced or dropped unless I say so, even if another tool
    has changed what's remembered.
 2. A setting that I deleted stays deleted.
 3. A setting that I never touched takes the new default, even under a new name.
-4. While any conflict is unsettled, my file stays exactly as it was.
+4. While any conflict is unsettled, or if a run is refused, my file and its remembered defaults stay
+   exactly as they were.
 5. None of my comments is lost. In a refresh, mine are those that neither the remembered nor the new
    defaults have. Otherwise they're all that my file has.
 6. My file and the remembered defaults advance together, and go back together. After a kill or a power
    cut both are old or both are new, even if I edit the file before the next upgrade.
-7. A refused run leaves my file and its remembered defaults as they were.
-8. A refresh gives the same values and remembered edits as a plain upgrade.
-9. A file that equals its remembered defaults, with no remembered edits, is refreshed to the new
+7. A refresh gives the same values and remembered edits as a plain upgrade.
+8. A file that equals its remembered defaults, with no remembered edits, is refreshed to the new
    defaults byte for byte, unless it's refused for repeating a header.
-10. A preview shows exactly what the upgrade would write, and changes neither my file, its remembered
-    defaults nor my answers. Like any run, it first recovers from a crash.
-11. An upgrade followed at once by its undo leaves my file byte for byte as it was, with the same
-    remembered defaults and remembered edits.
-12. Running that upgrade again, with the same answers, gives the same file and report as the first time.
-13. An upgrade or an undo that succeeds keeps my file's owner, group, mode and ACL.
-14. Repeating an upgrade at once changes nothing, and one undo still takes it back.
+9. A preview shows exactly what the upgrade would write, and changes neither my file, its remembered
+   defaults nor my answers.
+10. An upgrade followed at once by its undo leaves my file byte for byte as it was, with the same
+    remembered defaults and remembered edits. Running that upgrade again, with the same answers, gives
+    the same file and report as the first time.
+11. An upgrade or an undo that succeeds keeps my file's owner, group, mode and ACL.
+12. Repeating an upgrade at once changes nothing, and one undo still takes it back.
 
-These limits on them are accepted:
-- On a disk that can't swap files, such as NFS, an edit that's saved in the last instant is lost with
-  no warning (rule 1). So is a chmod between the last check and the swap, on any disk (rule 13).
-- A change to a record that has no checksum yet may go unnoticed (rule 1).
-- If a crash's draft was removed or changed and the file was edited too, whatever the killed upgrade or
-  undo would have changed counts as my edit (rules 3 and 6). README.md's "After a kill" has that rule,
-  and the cases in which an edit can't be seen (rule 1).
+README.md gives the limits on these that are accepted: an edit or a chmod in the last instant (rules 1 and
+11), a change to the record that no checksum shows (rule 1), and a crash whose draft was removed or changed
+(rules 1, 3 and 6).
 
 ## Other rules that a user would notice
-- An indented line such as `bar>=2` is the setting `bar>`, even if it was meant to go on from above.
 - It's a conflict if the package changes or drops a setting whose value I changed, unless we agree. A
   deletion is no conflict: it just stands.
 - A changed value is still mine once the default has caught up with it, so the next change of that
@@ -60,7 +49,6 @@ These limits on them are accepted:
   in the remembered defaults is read as it stands.
 - Without `--refresh`, a new setting goes at the end of its section, with the comments above it in the
   defaults. A missing section is added at the end of the file, even if the administrator had removed it.
-- Without `--refresh`, comments and headers are never updated or removed, even if their setting is.
 - When a repeated setting takes a new list, each comment stays on its line, and not with its value.
 - A setting that's renamed into another section takes the comments directly above it along.
 - In a refresh:
@@ -89,27 +77,24 @@ These limits on them are accepted:
   were deleted. `keep` keeps every line, under the new name. A deleted setting counts as one of them,
   even after the package has dropped it. Changing an old name to its final one by hand is no fold.
 - An answer counts only while the three values that it was given for stay the same.
-- An undo is refused if any byte differs from what the upgrade left, and works again once the edit is
-  taken out. That goes for an upgrade that changed only what's remembered too.
-- A file that's restored byte for byte as it was before the upgrade isn't edited. An undo then takes back
-  just what's remembered, so the old values stop counting as edits.
+- An undo is refused if any byte differs from what the upgrade left, unless the file is just as it was
+  before. That goes for an upgrade that changed only what's remembered too.
 - An undo removes the list of conflicts if it's byte for byte the one that the undone upgrade found, as
   a crash can leave it. Any other stays, with its answers, such as a later, blocked upgrade's.
-- Versions from before `undo` take any record that this one has saved for damaged.
 - An undo keeps the permissions and owner that the file has now, and not those from before the upgrade.
 - A file that isn't tracked has nothing to undo. Nor has one whose undo went through before a crash.
 - What an upgrade prints has names but no values, since values may be secrets. A preview prints the
-  file's own bytes, with its values and any control characters.
+  file's own bytes, even control characters.
 - If a finished upgrade's report can't be printed, the run exits with 2, and the upgrade stands. A
   blocked one still exits with 1, unless a closed pipe ends it by SIGPIPE. An undo that can't print `undone`
   also exits with 2, and stands.
 - `init` refuses a file whose name has over 237 bytes, since the names beside it are longer. For a link,
   that's the name that it leads to.
 - A missing file is an error, and is never created. So is naming the file as its own defaults.
-- `init` can be repeated with the same defaults, but never replaces them. To start over, remove
-  `.FILE.upconf`.
-- An old record gets its checksum from a repeated `init`, an upgrade that goes through, or the
-  recovery from a crash. Versions from before the checksum then take it for damaged.
+- `init` can be repeated with the same defaults, but never replaces them.
+- An old record gets its checksum, and today's form, from a repeated `init`, an upgrade that goes
+  through, or the recovery from a crash. Versions from before the checksum or before `undo` then take it
+  for damaged, as they do any record that this version has saved.
 - Restoring an older copy of the file doesn't by itself restore its defaults, so its differences count
   as edits.
 - When a killed run's changes count as my edits, a setting that it would have renamed counts under both
