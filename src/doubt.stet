@@ -1,6 +1,6 @@
 // Works out what counts as my edit when nobody can tell whether a killed run replaced my file.
 import ./ini { Document, Name }
-import ./store { Baseline }
+import ./record_format { Baseline }
 
 // Takes the run that would have turned `seen` into `merged` as finished. Whatever it would have
 // changed counts as my edit, since I may have typed the very value that it would have written.

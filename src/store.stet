@@ -7,56 +7,19 @@
 // 4. The record is saved with the new baseline alone, and the displaced file is removed.
 // After a crash, the live file tells whether step 3 happened, unless someone has edited it since.
 // Then what the draft holds tells us. If someone has tampered with both, the step is in doubt.
-import bytes { Bytes }
+import bytes
 import file_details
 import io
 import system
 import unix { Process }
 import ./checksum
 import ./doubt
-import ./ini
 import ./permissions
+import ./record_format { Baseline, Identity, Pending, Record, Stamp }
 import ./refusal { Refusal }
-
-// What the next upgrade, or an undo, has to know about the last one.
-pub data Baseline {
-  defaults: List<u8>,
-  hidden_edits: List<ini.Name> = [],  // the edits that the defaults have come to match
-  last_upgrade: LastUpgrade? = none,  // none if there's nothing to undo
-}
-
-// What an upgrade replaced, and the file as it left it.
-pub data LastUpgrade {
-  old_file: List<u8>,
-  new_file: List<u8>,
-  old_defaults: List<u8>,
-  old_hidden_edits: List<ini.Name>,
-  used_answers: List<u8> = [],  // the list of conflicts, as the upgrade found it
-  is_refresh: Bool = false,
-}
-
-// Changes when a file is written or replaced, even with the same contents, or gets new permissions.
-data Stamp { inode: Int, changed: system.FileTime }
-
-// Changes when a file is written or replaced, but not when it's renamed.
-data Identity { inode: Int, modified: system.FileTime }
-
-// `seen` is the live file that `merged` was made from. In a saved record, they always differ.
-data Pending {
-  seen: List<u8>,
-  merged: List<u8>,
-  next: Baseline,
-  is_by_rename: Bool = false,
-  stamp: Stamp? = none,  // the live file's, before the step
-  draft: Identity? = none,
-}
 
 // Whether a pending upgrade's draft went live.
 type Outcome = dropped | landed | in_doubt
-
-data Record { baseline: Baseline, pending: Pending? = none }
-
-Record is Bytes { is_saved = true }
 
 const record_name = "record"
 const conflicts_name = "conflicts"
@@ -382,8 +345,6 @@ fn read_if_present(folder: io.Folder, name: Str) -> List<u8>? {
   folder.read(name) catch io.Error { reason: :missing, .. } { none }
 }
 
-fn decode(saved: [u8]) -> Record? { bytes.try_decode<Record>(try checksum.unwrap(saved)) }
-
 fn Store.load(self) -> Record? {
   claim if succeeds and result is some(record) {
     last io.Folder.read(_, name, _) returned saved
@@ -393,7 +354,7 @@ fn Store.load(self) -> Record? {
   }
 
   saved = try read_if_present(@state, record_name)
-  decode(saved) else fail Refusal.damaged(@state.name_of(record_name), @state.name)
+  record_format.decode(saved) else fail Refusal.damaged(@state.name_of(record_name), @state.name)
 }
 
 fn Store.save(self, record: Record) {
@@ -405,5 +366,5 @@ fn Store.save(self, record: Record) {
       and durable
   }
 
-  @state.save(record_name, checksum.wrap(bytes.encode(record)))
+  @state.save(record_name, record_format.encode(record))
 }

@@ -1,7 +1,7 @@
 // Decides which upgrade can be taken back, and what that restores.
 import ./ini { Name }
+import ./record_format { Baseline, LastUpgrade }
 import ./refusal { Refusal }
-import ./store { Baseline, LastUpgrade }
 import ./upgrade { Merged }
 
 // Whether these have the same defaults and remembered edits.
