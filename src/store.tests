@@ -557,34 +557,34 @@ test "my file and the defaults that are already remembered may repeat a header" 
   })
 }
 
-const state_folder: Path = "etc/.app.upconf"
+const state_path: Path = "etc/.app.upconf"
 
 fn is_state_private() -> Bool {
-  found = file_details.metadata(state_folder, follow: false) else panic("there's no state folder")
+  found = file_details.metadata(state_path, follow: false) else panic("there's no state folder")
   found.mode & 0o077 == 0
 }
 
 test "a conflict doesn't show my password through a state folder that was opened up"
     with scenarios {
   with_tracked_file(true, () => {
-    file_details.chmod(state_folder, 0o755)  // As a checkout or `chmod -R a+rX` leaves it.
+    file_details.chmod(state_path, 0o755)  // As a checkout or `chmod -R a+rX` leaves it.
     file_details.chmod("etc/app", 0o600)
     write_file("etc/app", "password = secret\n")
     write_file("clash", "password = none\n")
     expect run_command("upgrade etc/app clash").exit_code == 1
-    expect scenarios.holds(read_file("{state_folder}/conflicts"), "secret")
+    expect scenarios.holds(read_file("{state_path}/conflicts"), "secret")
     expect is_state_private()
   })
 }
 
 test "whatever fails, my values are only ever saved in a private folder" with scenarios {
   with_tracked_file(true, () => {
-    file_details.chmod(state_folder, each(0o750, 0o701, 0o777))
+    file_details.chmod(state_path, each(0o750, 0o701, 0o777))
     write_file("etc/app", at_v1.replace("81", "secret"))
     write_file("next", each(v2, "port = 8080\n"))
     _ = simulate(() => run_command("upgrade etc/app next"))
-    for name in io.list_names(state_folder) {
-      if io.read("{state_folder}/{name}").contains("secret") { expect is_state_private() }
+    for name in io.list_names(state_path) {
+      if io.read("{state_path}/{name}").contains("secret") { expect is_state_private() }
     }
   })
 }
