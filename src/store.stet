@@ -1,6 +1,6 @@
 // Keeps a settings file and what's remembered about it in step. That file is called the live file,
 // and what's remembered is its baseline. This is the only module that writes either.
-part store/conflict_list, store/draft, store/recovery, store/saving_step
+part store/conflict_list, store/draft, store/recovery, store/saving_step, store/verdict
 
 import bytes
 import file_details
@@ -8,7 +8,7 @@ import io
 import system
 import unix
 import ./checksum
-import ./doubt
+import ./ini { Document, Name }
 import ./permissions
 import ./record_format { Baseline, Identity, Pending, Record, Stamp }
 import ./refusal { Refusal }

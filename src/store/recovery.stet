@@ -1,23 +1,17 @@
 // Finishes or drops an upgrade or an undo that's pending.
-//
-// After a crash, the live file tells whether the swap happened, unless someone has edited it since.
-// Then what the draft holds tells us. If someone has tampered with both, the step is in doubt.
 part of store
 
-// Whether a pending upgrade's draft went live.
-type Outcome = dropped | landed | in_doubt
-
-// Finishes or drops any pending upgrade, and returns the baseline that goes with the live file.
+// Acts on the verdict about any pending run, and returns the baseline that goes with the live file.
 // It never changes the live file.
 fn Store.recover(self) -> Baseline? {
   claim if succeeds and result is some(current) {
     last Store.load returned some(loaded) and match loaded.pending {
       none => current == loaded.baseline and Store.save never called
-      some(upgrade) => last Store.outcome returned outcome
-        and current == match outcome {
+      some(pending) => last Store.verdict returned verdict
+        and current == match verdict.outcome {
           :dropped => loaded.baseline
-          :landed => upgrade.next
-          :in_doubt => doubt.baseline(loaded.baseline, upgrade.next, upgrade.seen, upgrade.merged)
+          :landed => pending.next
+          :in_doubt => baseline_in_doubt(loaded.baseline, pending)
         }
         and last Store.save(_, saved) returned _
         and saved == Record { baseline: current }
@@ -36,55 +30,58 @@ fn Store.recover(self) -> Baseline? {
   record = try @load()
   var baseline = record.baseline
   if record.pending is some(pending) {
-    match @outcome(pending) {
+    verdict = @verdict(pending)
+    if verdict.has_late_edit { @folder.rename_new(@draft_name(), @late_edit_name()) }
+    match verdict.outcome {
       :dropped => {}
       :landed => baseline = pending.next
-      :in_doubt => baseline = doubt.baseline(baseline, pending.next, pending.seen, pending.merged)
+      :in_doubt => baseline = baseline_in_doubt(baseline, pending)
     }
 
     @save(Record { baseline })
   }
 
-  // This comes after the save, since a pending upgrade with no draft could pass for a finished one.
+  // This comes after the save, since a pending run with no draft could pass for a finished one.
   @folder.remove(@draft_name())
   late_edit = @late_edit_name()
   if @folder.exists(late_edit) { fail Refusal.late_edit(@folder.name_of(late_edit)) }
   baseline
 }
 
-// If the file that the draft displaced has an edit that the merge didn't see, or may still get one,
-// this sets that file aside.
-fn Store.outcome(self, pending: Pending) -> Outcome {
-  live = read_if_present(@folder, @live_name)
-  if live == pending.seen and @live_stamp() == pending.stamp { return :dropped }
-
-  // The bytes alone don't show this, since an edit can give the same ones.
-  is_draft_live = live == pending.merged
-    and file_details.metadata_in(@folder, @live_name) is some(metadata)
-    and identity(metadata) == pending.draft
-  is_being_written = @folder.is_open_for_writing(@draft_name()) == true
-  draft = read_if_present(@folder, @draft_name()) else {
-    return if is_draft_live { :landed } else { @outcome_without_draft(pending) }
+// Takes the pending run as finished. Whatever it would have changed counts as my edit, since I may
+// have typed the very value that it would have written.
+fn baseline_in_doubt(take before: Baseline, pending: Pending) -> Baseline {
+  claim result.defaults == pending.next.defaults
+    and result.last_upgrade == pending.next.last_upgrade
+  claim every name: Name {
+    result.hidden_edits.has(name)
+      == (differs(name, pending.seen, pending.merged)
+        or differs(name, before.defaults, pending.next.defaults)
+        or before.hidden_edits.has(name)
+        or pending.next.hidden_edits.has(name))
   }
 
-  if draft == pending.merged {
-    return if is_draft_live { :landed } else { :dropped }
-  }
-
-  if draft != pending.seen or is_being_written {
-    @folder.rename_new(@draft_name(), @late_edit_name())
-  }
-
-  if draft == pending.seen or is_draft_live { :landed } else { :in_doubt }
+  next = pending.next
+  edits = next.hidden_edits
+    + before.hidden_edits
+    + changed_names(recorded(pending.seen), recorded(pending.merged))
+    + changed_names(recorded(before.defaults), recorded(next.defaults))
+  Baseline { ..next, hidden_edits: Set.of(edits).keys() }
 }
 
-// A swap leaves a file where the draft was, so someone has tidied it away. A rename leaves none, so
-// that only has to be suspected if the live file hasn't moved on.
-fn Store.outcome_without_draft(self, pending: Pending) -> Outcome {
-  live = @read_live()
-  if pending.is_by_rename {
-    if doubt.looks_finished(live, pending.seen, pending.merged) { :landed } else { :in_doubt }
-  } else {
-    if live == pending.seen { :dropped } else { :in_doubt }
+spec fn differs(name: Name, before: [u8], after: [u8]) -> Bool {
+  recorded(before).values(name) != recorded(after).values(name)
+}
+
+fn recorded(file: [u8]) -> Document {
+  ini.parse(file, allows_backslash: true) catch _ { panic("a recorded file can't be read") }
+}
+
+fn changed_names(before: Document, after: Document) -> List<Name> {
+  claim every name: Name {
+    result.has(name) == (before.values(name) != after.values(name))
   }
+
+  (was, now) = (before.settings(), after.settings())
+  (was.keys() + now.keys()).filter(name => was.get(name) != now.get(name))
 }
