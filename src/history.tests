@@ -143,7 +143,8 @@ fn follow(start: [Item], versions: [Version]) {
     :ready(merged) = plan else continue
 
     model = model.upgraded(steps, now, version.answers)
-    before = replace(edit previous, Previous { defaults, hidden_edits: merged.hidden_edits })
+    before =
+      replace(edit previous, Previous { defaults, remembered_edits: merged.remembered_edits })
     for place in Place.all {
       expect values_in(merged.bytes, place.label) == values_at(model.file, place)
     }
@@ -155,7 +156,7 @@ fn follow(start: [Item], versions: [Version]) {
       :ready(fresh) = upgrade.plan(before, release, ini.parse(text), answers, :refreshed)
         else panic("the refresh was blocked")
       expect ini.parse(fresh.bytes).settings() == ini.parse(merged.bytes).settings()
-      expect fresh.changes == merged.changes and fresh.hidden_edits == merged.hidden_edits
+      expect fresh.changes == merged.changes and fresh.remembered_edits == merged.remembered_edits
       for comment in comments { expect fresh.bytes.contains(comment) }
     }
 
@@ -163,7 +164,7 @@ fn follow(start: [Item], versions: [Version]) {
     :ready(again) = upgrade.plan(previous, release, ini.parse(merged.bytes), Answers())
       else panic("the rerun was blocked")
     expect again.bytes == merged.bytes and again.changes.is_empty()
-    expect Set.of(again.hidden_edits) == Set.of(merged.hidden_edits)
+    expect Set.of(again.remembered_edits) == Set.of(merged.remembered_edits)
   }
 }
 

@@ -209,6 +209,10 @@ pub fn parse(bytes: [u8], allows_backslash: Bool = false) -> Document {
   Document { has_byte_order_mark: bytes.starts_with(byte_order_mark), lines }
 }
 
+// Parses a file that's kept in the record. A value there may end in a backslash, since an earlier
+// version accepted `dir = x #or C:\`, and nobody can mend a remembered line.
+pub fn parse_recorded(bytes: [u8]) -> Document { parse(bytes, allows_backslash: true) }
+
 pub fn Document.bytes(self) -> List<u8> {
   claim result == @text()
 

@@ -6,7 +6,7 @@ import ./renames { Renames }
 // What the last upgrade left.
 pub data Previous {
   defaults: Document,
-  hidden_edits: List<Name> = [],
+  remembered_edits: List<Name> = [],
   is_refreshed: Bool = false,  // whether it was a refresh, and the local file is as it left it
 }
 
@@ -57,7 +57,7 @@ pub proof fn lone_name_keeps_its_values(lines: [Line], declared: Renames, name: 
 
 // Whether the administrator has changed, added or deleted the setting with this old name.
 pub spec fn is_edit(previous: Previous, local: Document, name: Name) -> Bool {
-  previous.hidden_edits.has(name) or local.values(name) != previous.defaults.values(name)
+  previous.remembered_edits.has(name) or local.values(name) != previous.defaults.values(name)
 }
 
 // Whether they have edited any setting that gets this new name.
@@ -68,7 +68,7 @@ pub spec fn is_mine(previous: Previous, declared: Renames, local: Document, name
 }
 
 spec fn is_known(previous: Previous, name: Name) -> Bool {
-  previous.defaults.values(name).size > 0 or previous.hidden_edits.has(name)
+  previous.defaults.values(name).size > 0 or previous.remembered_edits.has(name)
 }
 
 // Whether two settings get this new name. A line that already has it, in a file with no line for
@@ -129,17 +129,20 @@ pub fn compare(previous: Previous, release: Release, local: Document) -> List<Se
   now = release.defaults.settings()
 
   // Edits are found under the old names, since folding two settings together can hide one.
-  shipped = previous.defaults.settings()
-  found = local.settings()
-  edited = edited_names(shipped, found, previous.hidden_edits, declared)
-  known_as = by_new_name(shipped.keys() + previous.hidden_edits, declared)
-  found_as = by_new_name(found.keys(), declared)
+  old_settings = previous.defaults.settings()
+  local_settings = local.settings()
+  edited = edited_names(old_settings, local_settings, previous.remembered_edits, declared)
+  known_as = by_new_name(old_settings.keys() + previous.remembered_edits, declared)
+  found_as = by_new_name(local_settings.keys(), declared)
 
   prove every name: Name {
-    (shipped.keys() + previous.hidden_edits).has(name) == is_known(previous, name)
+    (old_settings.keys() + previous.remembered_edits).has(name) == is_known(previous, name)
   }
 
-  prove every name: Name { found.keys().has(name) == (local.values(name).size > 0) }
+  prove every name: Name {
+    local_settings.keys().has(name) == (local.values(name).size > 0)
+  }
+
   prove every name: Name { edited.has(name) == is_mine(previous, declared, local, name) }
 
   names = Set.of(now.keys() + ours.keys() + was.keys() + edited.keys()).keys()
@@ -217,21 +220,22 @@ fn add_arrivals(edit settings: Settings, lines: [Line], declared: Renames, has_m
 }
 
 fn edited_names(
-  shipped: Settings,
-  found: Settings,
-  hidden_edits: [Name],
+  old_settings: Settings,
+  local_settings: Settings,
+  remembered_edits: [Name],
   declared: Renames,
 ) -> Set<Name> {
   claim every name: Name {
     result.has(name) == any former: Name {
       declared.follow(former) == name
-        and (hidden_edits.has(former) or shipped.get(former) != found.get(former))
+        and (remembered_edits.has(former) or old_settings.get(former) != local_settings.get(former))
     }
   }
 
-  visible_edits =
-    (shipped.keys() + found.keys()).filter(name => shipped.get(name) != found.get(name))
-  Set.of((visible_edits + hidden_edits).map(name => declared.follow(name)))
+  visible_edits = (old_settings.keys() + local_settings.keys()).filter(
+    name => old_settings.get(name) != local_settings.get(name)
+  )
+  Set.of((visible_edits + remembered_edits).map(name => declared.follow(name)))
 }
 
 fn by_new_name(names: [Name], declared: Renames) -> Map<Name, List<Name>> {

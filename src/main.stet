@@ -52,10 +52,10 @@ claim before store.Store.advance(_, baseline, _, seen, _) {
   is_undoing()
     or (last upgrade.plan(previous, _, local, _) returned _
       and ini.parse(seen) returns file
-      and ini.parse(baseline.defaults, allows_backslash: true) returns remembered
+      and ini.parse_recorded(baseline.defaults) returns remembered
       and local == file
       and previous.defaults == remembered
-      and previous.hidden_edits == baseline.hidden_edits)
+      and previous.remembered_edits == baseline.remembered_edits)
 }
 
 // So is every plan, so a preview shows the one that the upgrade would follow.
@@ -64,10 +64,10 @@ claim before upgrade.plan(previous, _, local, answers, _) {
     and last store.Store.recover returned some(baseline)
     and last read_answers returned given
     and ini.parse(live) returns file
-    and ini.parse(baseline.defaults, allows_backslash: true) returns remembered
+    and ini.parse_recorded(baseline.defaults) returns remembered
     and local == file
     and previous.defaults == remembered
-    and previous.hidden_edits == baseline.hidden_edits
+    and previous.remembered_edits == baseline.remembered_edits
     and previous.is_refreshed
       == (baseline.last_upgrade is some(upgraded)
         and upgraded.is_refresh
@@ -76,14 +76,14 @@ claim before upgrade.plan(previous, _, local, answers, _) {
 }
 
 // What's remembered with the new file is the defaults that were merged into it, as they were read,
-// and the plan's hidden edits.
+// and the plan's remembered edits.
 claim before store.Store.advance(_, _, next, _, _) {
   is_undoing()
     or (last upgrade.plan(_, release, _, _) returned :ready(merged)
-      and last read_defaults returned shipped
-      and release.defaults == shipped
-      and next.defaults == shipped.text()
-      and next.hidden_edits == merged.hidden_edits)
+      and last read_defaults returned new_defaults
+      and release.defaults == new_defaults
+      and next.defaults == new_defaults.text()
+      and next.remembered_edits == merged.remembered_edits)
 }
 
 // If that changes anything, what it replaces is remembered too. If not, the last upgrade stays.
@@ -96,7 +96,7 @@ claim before store.Store.advance(_, baseline, next, seen, bytes) {
         and upgraded.old_file == seen
         and upgraded.new_file == bytes
         and upgraded.old_defaults == baseline.defaults
-        and upgraded.old_hidden_edits == baseline.hidden_edits
+        and upgraded.old_remembered_edits == baseline.remembered_edits
         and last store.Store.read_conflicts returned list
         and upgraded.used_answers == list
         and last upgrade.plan(_, _, _, _, layout) returned _
@@ -110,7 +110,7 @@ claim before store.Store.advance(_, baseline, next, _, bytes) {
     or (baseline.last_upgrade is some(upgraded)
       and bytes == upgraded.old_file
       and next.defaults == upgraded.old_defaults
-      and next.hidden_edits == upgraded.old_hidden_edits
+      and next.remembered_edits == upgraded.old_remembered_edits
       and next.last_upgrade is none)
 }
 
@@ -128,18 +128,18 @@ claim before store.Store.advance(_, baseline, _, _, _) {
 }
 
 claim before store.track(_, defaults) {
-  last read_defaults returned shipped and defaults == shipped.text()
+  last read_defaults returned new_defaults and defaults == new_defaults.text()
 }
 
 // Defaults are merged or remembered only if each section is one block, so no blocks get mixed up.
 claim before upgrade.plan(_, release, _, _) {
-  last read_defaults returned shipped
-    and release.defaults == shipped
-    and shipped.has_distinct_headers()
+  last read_defaults returned new_defaults
+    and release.defaults == new_defaults
+    and new_defaults.has_distinct_headers()
 }
 
 claim before store.track {
-  last read_defaults returned shipped and shipped.has_distinct_headers()
+  last read_defaults returned new_defaults and new_defaults.has_distinct_headers()
 }
 
 // In a refresh, that goes for my file too.
@@ -181,10 +181,12 @@ const exit_done: u8 = 0
 const exit_conflicts: u8 = 1
 const exit_trouble: u8 = 2
 
-fn parse(name: Str, bytes: [u8], allows_backslash: Bool = false) -> ini.Document {
-  ini.parse(bytes, allows_backslash) catch bad {
-    fail Refusal.bad_line(name, bad.number, bad.problem.message)
-  }
+fn bad_line(name: Str, bad: ini.BadLine) -> Refusal {
+  :bad_line(name, bad.number, bad.problem.message)
+}
+
+fn parse(name: Str, bytes: [u8]) -> ini.Document {
+  ini.parse(bytes) catch bad { fail bad_line(name, bad) }
 }
 
 fn refuse_repeated_header(name: Str, document: ini.Document) {
@@ -244,9 +246,10 @@ fn upgrade_file(file: cli.File, release: Release, options: Upgrade) -> (upgrade.
   store.with_store(file.path(), (state, baseline) => {
     seen = state.read_live()
     previous = Previous {
-      // An earlier version accepted `dir = x #or C:\`, and nobody can mend a remembered line.
-      defaults: parse("the remembered defaults", baseline.defaults, allows_backslash: true),
-      hidden_edits: baseline.hidden_edits,
+      defaults: ini.parse_recorded(baseline.defaults) catch bad {
+        fail bad_line("the remembered defaults", bad)
+      },
+      remembered_edits: baseline.remembered_edits,
       is_refreshed: baseline.last_upgrade is some(last)
         and last.is_refresh
         and last.new_file == seen,
@@ -339,8 +342,8 @@ fn run(command: Command) -> u8 {
   claim before upgrade.plan(_, release, _, _, layout) {
     command is :upgrade(_, _, asked)
       and (layout is :refreshed) == asked.refresh
-      and last read_release returned shipped
-      and identical(release, shipped)
+      and last read_release returned given
+      and identical(release, given)
   }
 
   // A preview leaves my file, its remembered defaults and my answers alone.

@@ -18,7 +18,8 @@ pub proof fn my_value_survives(
   value: List<u8>,
 ) {
   require local.values(name).has(value)
-  require local.values(name) != previous.defaults.values(name) or previous.hidden_edits.has(name)
+  require local.values(name) != previous.defaults.values(name)
+    or previous.remembered_edits.has(name)
   claim if plan(previous, release, local, answers, layout) returns :ready(merged) {
     new_name = release.renames.follow(name)
     ini.parse(merged.bytes).values(new_name).has(value)
@@ -38,7 +39,7 @@ pub proof fn my_deletion_stands(
   name: Name,
 ) {
   require local.values(name).size == 0
-  require previous.defaults.values(name).size > 0 or previous.hidden_edits.has(name)
+  require previous.defaults.values(name).size > 0 or previous.remembered_edits.has(name)
   claim if plan(previous, release, local, answers, layout) returns :ready(merged) {
     new_name = release.renames.follow(name)
     settings = lineup.compare(previous, release, local)
@@ -83,10 +84,10 @@ pub proof fn untouched_file_follows_the_package(
   answers: Answers,
   layout: Layout,
 ) {
-  require previous.hidden_edits.size == 0
+  require previous.remembered_edits.size == 0
   require every name: Name { local.values(name) == previous.defaults.values(name) }
   claim if plan(previous, release, local, answers, layout) returns planned {
-    planned is :ready(merged) and merged.hidden_edits.size == 0 and every name: Name {
+    planned is :ready(merged) and merged.remembered_edits.size == 0 and every name: Name {
       ini.parse(merged.bytes).values(name) == release.defaults.values(name)
     }
   }
@@ -94,8 +95,8 @@ pub proof fn untouched_file_follows_the_package(
   prove every name: Name { not lineup.is_mine(previous, release.renames, local, name) }
 
   if plan(previous, release, local, answers, layout) returns :ready(merged)
-      and merged.hidden_edits.size > 0 {
-    prove not stays_mine(previous, release, local, answers, merged.hidden_edits[0])
+      and merged.remembered_edits.size > 0 {
+    prove not stays_mine(previous, release, local, answers, merged.remembered_edits[0])
   }
 }
 
@@ -113,7 +114,7 @@ pub proof fn refresh_decides_the_same(
       :blocked(_) => fresh is :blocked(_)
       :ready(expected) => fresh is :ready(merged)
         and ini.parse(merged.bytes).values(name) == ini.parse(expected.bytes).values(name)
-        and merged.hidden_edits.has(name) == expected.hidden_edits.has(name)
+        and merged.remembered_edits.has(name) == expected.remembered_edits.has(name)
     }
   }
 }
@@ -124,10 +125,10 @@ pub proof fn untouched_file_becomes_the_defaults(
   local: Document,
   release: Release,
   answers: Answers,
-  shipped: List<u8>,
+  new_bytes: List<u8>,
 ) {
-  require ini.parse(shipped) returns defaults and defaults == release.defaults
+  require ini.parse(new_bytes) returns defaults and defaults == release.defaults
   claim if plan(Previous { defaults: local }, release, local, answers, :refreshed) returns planned {
-    planned is :ready(merged) and merged.bytes == shipped
+    planned is :ready(merged) and merged.bytes == new_bytes
   }
 }

@@ -8,8 +8,8 @@ import ./ini
 // What the next upgrade, or an undo, has to know about the last one.
 pub data Baseline {
   defaults: List<u8>,
-  hidden_edits: List<ini.Name> = [],  // the edits that the defaults have come to match
-  last_upgrade: LastUpgrade? = none,  // none if there's nothing to undo
+  remembered_edits: List<ini.Name> = [],  // the edits that the defaults have come to match
+  last_upgrade: LastUpgrade? = none,      // none if there's nothing to undo
 }
 
 // What an upgrade replaced, and the file as it left it.
@@ -17,7 +17,7 @@ pub data LastUpgrade {
   old_file: List<u8>,
   new_file: List<u8>,
   old_defaults: List<u8>,
-  old_hidden_edits: List<ini.Name>,
+  old_remembered_edits: List<ini.Name>,
   used_answers: List<u8> = [],  // the list of conflicts, as the upgrade found it
   is_refresh: Bool = false,
 }
@@ -42,6 +42,10 @@ pub data Pending {
 pub data Record { baseline: Baseline, pending: Pending? = none }
 
 pub Record is Bytes { is_saved = true }
+
+// These fields are saved under the names that they first had.
+pub Baseline is Bytes { remembered_edits as "hidden_edits" }
+pub LastUpgrade is Bytes { old_remembered_edits as "old_hidden_edits" }
 
 pub fn encode(record: Record) -> List<u8> { checksum.wrap(bytes.encode(record)) }
 

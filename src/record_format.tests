@@ -8,14 +8,14 @@ fn full_record() -> Record {
     old_file: "a",
     new_file: "b",
     old_defaults: "c",
-    old_hidden_edits: [ini.Name { section: [], key: "d".bytes }],
+    old_remembered_edits: [ini.Name { section: [], key: "d".bytes }],
     used_answers: "e",
     is_refresh: true,
   }
 
   edits = [ini.Name { section: "f".bytes, key: "g".bytes }]
   Record {
-    baseline: Baseline { defaults: "h", hidden_edits: edits, last_upgrade },
+    baseline: Baseline { defaults: "h", remembered_edits: edits, last_upgrade },
     pending: Pending {
       seen: "i",
       merged: "j",

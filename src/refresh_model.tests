@@ -291,7 +291,7 @@ fn compare(drawn: [Drawn], answer: Str) {
   :ready(merged) = upgrade.plan(previous, release, file, answers, :refreshed) else panic("blocked")
   var model = Model { was, now, local, plain: plain.bytes, rows: now }
   expect merged.bytes.utf8_lossy() == model.refreshed()
-  expect merged.changes == plain.changes and merged.hidden_edits == plain.hidden_edits
+  expect merged.changes == plain.changes and merged.remembered_edits == plain.remembered_edits
 }
 
 fn draw_remark(edit rng: random.Rng) -> Remark {

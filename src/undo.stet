@@ -7,7 +7,7 @@ import ./upgrade { Merged }
 // Whether these have the same defaults and remembered edits.
 pub spec fn remembers_the_same(a: Baseline, b: Baseline) -> Bool {
   a.defaults == b.defaults
-    and every name: Name { a.hidden_edits.has(name) == b.hidden_edits.has(name) }
+    and every name: Name { a.remembered_edits.has(name) == b.remembered_edits.has(name) }
 }
 
 // Returns what to remember once these defaults have been merged into the file that was `seen`.
@@ -19,7 +19,7 @@ pub fn next_baseline(
   merged: Merged,
   is_refresh: Bool,
 ) -> Baseline {
-  claim result.defaults == defaults and result.hidden_edits == merged.hidden_edits
+  claim result.defaults == defaults and result.remembered_edits == merged.remembered_edits
   claim if merged.bytes == seen and remembers_the_same(current, result) {
     result.last_upgrade == current.last_upgrade
   } else {
@@ -27,14 +27,14 @@ pub fn next_baseline(
       and upgraded.old_file == seen
       and upgraded.new_file == merged.bytes
       and upgraded.old_defaults == current.defaults
-      and upgraded.old_hidden_edits == current.hidden_edits
+      and upgraded.old_remembered_edits == current.remembered_edits
       and upgraded.used_answers == used_answers
       and upgraded.is_refresh == is_refresh
   }
 
   is_idle = merged.bytes == seen
     and defaults == current.defaults
-    and are_same_edits(merged.hidden_edits, current.hidden_edits)
+    and are_same_edits(merged.remembered_edits, current.remembered_edits)
   last_upgrade: LastUpgrade? = if is_idle {
     current.last_upgrade
   } else {
@@ -42,13 +42,13 @@ pub fn next_baseline(
       old_file: seen,
       new_file: merged.bytes,
       old_defaults: current.defaults,
-      old_hidden_edits: current.hidden_edits,
+      old_remembered_edits: current.remembered_edits,
       used_answers,
       is_refresh,
     }
   }
 
-  Baseline { defaults, hidden_edits: merged.hidden_edits, last_upgrade }
+  Baseline { defaults, remembered_edits: merged.remembered_edits, last_upgrade }
 }
 
 // An upgrade that's repeated may list them in another order.
@@ -65,7 +65,10 @@ pub fn take_back(upgraded: LastUpgrade, live: [u8], name: Str) -> Restored {
 
   Restored {
     file: upgraded.old_file,
-    baseline: Baseline { defaults: upgraded.old_defaults, hidden_edits: upgraded.old_hidden_edits },
+    baseline: Baseline {
+      defaults: upgraded.old_defaults,
+      remembered_edits: upgraded.old_remembered_edits,
+    },
   }
 }
 

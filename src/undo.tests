@@ -3,11 +3,11 @@ fn names(keys: Str) -> List<Name> {
 }
 
 fn upgraded(current: Baseline, defaults: Str, seen: Str, file: Str, edits: Str) -> Baseline {
-  merged = Merged { bytes: file.bytes, changes: [], hidden_edits: names(edits) }
+  merged = Merged { bytes: file.bytes, changes: [], remembered_edits: names(edits) }
   next_baseline(current, defaults, seen, "answers for {seen}", merged, is_refresh: false)
 }
 
-fn first() -> Baseline { Baseline { defaults: "v1", hidden_edits: names("a") } }
+fn first() -> Baseline { Baseline { defaults: "v1", remembered_edits: names("a") } }
 fn second() -> Baseline { upgraded(first(), "v2", "old", "new", "a b") }
 
 test "an upgrade that changes the file, the defaults or the edits becomes the last one" {
@@ -17,7 +17,7 @@ test "an upgrade that changes the file, the defaults or the edits becomes the la
     old_file: "new",
     new_file: file.bytes,
     old_defaults: "v2",
-    old_hidden_edits: names("a b"),
+    old_remembered_edits: names("a b"),
     used_answers: "answers for new",
   }
 }

@@ -24,12 +24,12 @@ data Round {
 
 type Rounds = List<Round> where it.size <= 4
 
-data State { file: Text, defaults: List<u8>, hidden_edits: Set<Name> }
+data State { file: Text, defaults: List<u8>, remembered_edits: Set<Name> }
 
 fn state() -> State {
   baseline = store.with_store("app", (_, found) => found)
   file = read_file("app") else panic("the live file is gone")
-  State { file, defaults: baseline.defaults, hidden_edits: Set.of(baseline.hidden_edits) }
+  State { file, defaults: baseline.defaults, remembered_edits: Set.of(baseline.remembered_edits) }
 }
 
 // Writes the release, and returns the command that upgrades to it.

@@ -15,9 +15,9 @@ pub type Action = added | updated | removed | kept | left_deleted | renamed(from
 
 pub data Change { action: Action, name: Name }
 
-// `hidden_edits` are the edits that match the new defaults, such as the deletion of a setting that
-// the package has now dropped. The next upgrade couldn't find them by comparing the files.
-pub data Merged { bytes: List<u8>, changes: List<Change>, hidden_edits: List<Name> }
+// `remembered_edits` are the edits that match the new defaults, such as the deletion of a setting
+// that the package has now dropped. The next upgrade couldn't find them by comparing the files.
+pub data Merged { bytes: List<u8>, changes: List<Change>, remembered_edits: List<Name> }
 
 // A blocked plan lists every conflict, including those that have an answer.
 pub type Plan = ready(Merged) | blocked(List<Question>)
@@ -104,7 +104,7 @@ pub fn plan(
 
   // The next upgrade will take exactly those settings for edits.
   claim if result is :ready(merged) {
-    next = Previous { defaults: release.defaults, hidden_edits: merged.hidden_edits }
+    next = Previous { defaults: release.defaults, remembered_edits: merged.remembered_edits }
     every name: Name {
       lineup.is_edit(next, ini.parse(merged.bytes), name)
         == stays_mine(previous, release, local, answers, name)
@@ -114,7 +114,7 @@ pub fn plan(
   // Just those that it couldn't see in the files are remembered.
   claim if result is :ready(merged) {
     every name: Name {
-      if merged.hidden_edits.has(name) {
+      if merged.remembered_edits.has(name) {
         ini.parse(merged.bytes).values(name) == release.defaults.values(name)
       }
     }
@@ -126,7 +126,7 @@ pub fn plan(
 
   claim if result is :ready(merged)
       and is_bare_refresh(previous, release, local, layout)
-      and previous.hidden_edits.size == 0 {
+      and previous.remembered_edits.size == 0 {
     merged.bytes == release.defaults.text()
   }
 
@@ -186,12 +186,12 @@ fn carry_out(
     }
 
   claim every at, question in questions {
-    result.hidden_edits.has(question.setting.name)
+    result.remembered_edits.has(question.setting.name)
       == (question.keeps_local() and values[at] == question.setting.new_default)
   }
 
   claim keeps_comments(ini.parse(result.bytes), previous, release, local, layout)
-  claim every name in result.hidden_edits {
+  claim every name in result.remembered_edits {
     any question in questions { question.setting.name == name }
   }
 
@@ -204,7 +204,7 @@ fn carry_out(
   claim if is_repeated_refresh(previous, release, layout, result) { result.bytes == local.text() }
 
   var decided = ini.Settings(), replaced = Set<Name>(), changes = List<Change>()
-  var hidden_edits = List<Name>()
+  var remembered_edits = List<Name>()
   for at, question in questions {
     invariant every i in 0..at {
       (decided.get(questions[i].setting.name) else []) == values[i]
@@ -215,11 +215,11 @@ fn carry_out(
     }
 
     invariant every i in 0..at {
-      hidden_edits.has(questions[i].setting.name)
+      remembered_edits.has(questions[i].setting.name)
         == (questions[i].keeps_local() and values[i] == questions[i].setting.new_default)
     }
 
-    invariant every other in hidden_edits {
+    invariant every other in remembered_edits {
       any i in 0..at { questions[i].setting.name == other }
     }
 
@@ -227,7 +227,10 @@ fn carry_out(
     merged = values[at]
     if not merged.is_empty() { decided[name] = merged }
     if merged != question.setting.local { replaced.add(name) }
-    if question.keeps_local() and merged == question.setting.new_default { hidden_edits.push(name) }
+    if question.keeps_local() and merged == question.setting.new_default {
+      remembered_edits.push(name)
+    }
+
     for former in question.setting.former_names {
       changes.push(Change { action: :renamed(former), name })
     }
@@ -260,5 +263,5 @@ fn carry_out(
     panic("the merged file has lost a comment")
   }
 
-  Merged { bytes, changes, hidden_edits }
+  Merged { bytes, changes, remembered_edits }
 }

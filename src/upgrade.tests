@@ -128,11 +128,15 @@ test "an upgrade matches the model, keeps every comment and can be repeated" (
     :ready(merged) => {
       for at, place in Place.all { expect expected[at] == values_in(merged.bytes, place.label) }
       for comment in comments { expect merged.bytes.contains(comment) }
-      previous = Previous { defaults: ini.parse(now_text), hidden_edits: merged.hidden_edits }
+      previous = Previous {
+        defaults: ini.parse(now_text),
+        remembered_edits: merged.remembered_edits,
+      }
+
       :ready(again) = plan(previous, release_of(now_text, ""), ini.parse(merged.bytes), Answers())
         else panic("blocked")
       expect again.bytes == merged.bytes and again.changes.is_empty()
-      expect Set.of(again.hidden_edits) == Set.of(merged.hidden_edits)
+      expect Set.of(again.remembered_edits) == Set.of(merged.remembered_edits)
     }
   }
 }
@@ -172,7 +176,7 @@ test "an edit outlasts any run of versions" (versions: List<List<Item>>, edit_ma
   for items in versions {
     release = release_of(written(items, "new").0, "")
     :ready(merged) = plan(previous, release, ini.parse(file), Answers()) else continue
-    previous = Previous { defaults: release.defaults, hidden_edits: merged.hidden_edits }
+    previous = Previous { defaults: release.defaults, remembered_edits: merged.remembered_edits }
     file = merged.bytes
     expect values_in(file, "a") == values_in(start, "a")
   }

@@ -54,19 +54,19 @@ fn baseline_in_doubt(take before: Baseline, pending: Pending) -> Baseline {
   claim result.defaults == pending.next.defaults
     and result.last_upgrade == pending.next.last_upgrade
   claim every name: Name {
-    result.hidden_edits.has(name)
+    result.remembered_edits.has(name)
       == (differs(name, pending.seen, pending.merged)
         or differs(name, before.defaults, pending.next.defaults)
-        or before.hidden_edits.has(name)
-        or pending.next.hidden_edits.has(name))
+        or before.remembered_edits.has(name)
+        or pending.next.remembered_edits.has(name))
   }
 
   next = pending.next
-  edits = next.hidden_edits
-    + before.hidden_edits
+  edits = next.remembered_edits
+    + before.remembered_edits
     + changed_names(recorded(pending.seen), recorded(pending.merged))
     + changed_names(recorded(before.defaults), recorded(next.defaults))
-  Baseline { ..next, hidden_edits: Set.of(edits).keys() }
+  Baseline { ..next, remembered_edits: Set.of(edits).keys() }
 }
 
 spec fn differs(name: Name, before: [u8], after: [u8]) -> Bool {
@@ -74,7 +74,7 @@ spec fn differs(name: Name, before: [u8], after: [u8]) -> Bool {
 }
 
 fn recorded(file: [u8]) -> Document {
-  ini.parse(file, allows_backslash: true) catch _ { panic("a recorded file can't be read") }
+  ini.parse_recorded(file) catch _ { panic("a recorded file can't be read") }
 }
 
 fn changed_names(before: Document, after: Document) -> List<Name> {
