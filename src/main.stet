@@ -1,13 +1,13 @@
 import cli
 import file_details
 import io
-import printf
 import system
 import ./conflicts
 import ./ini
 import ./lineup { Previous, Release }
 import ./refusal { Refusal }
 import ./renames { Renames }
+import ./report
 import ./store { Store }
 import ./undo
 import ./upgrade
@@ -219,21 +219,6 @@ fn read_release(defaults: cli.File, options: Upgrade, file: cli.File) -> Release
   Release { defaults: document, renames: declared }
 }
 
-fn shown(name: ini.Name) -> Text { printf.replace_control_chars(name.label().utf8_lossy()) }
-
-// Values may be secrets, and this may end up in a package manager's log, so it has only names.
-fn describe(change: upgrade.Change) -> Text {
-  name = shown(change.name)
-  match change.action {
-    :added => "added {name}"
-    :updated => "updated {name}"
-    :removed => "removed {name}"
-    :kept => "kept your value of {name}"
-    :left_deleted => "left deleted {name}"
-    :renamed(from) => "renamed {shown(from)} to {name}"
-  }
-}
-
 fn read_answers(state: Store, list: [u8]) -> conflicts.Answers {
   conflicts.read_answers(list) catch conflicts.BadAnswer(bad) {
     reason = "expected keep, take or ? at the start of the line, and then a setting"
@@ -287,21 +272,23 @@ fn upgrade_file(file: cli.File, release: Release, options: Upgrade) -> (upgrade.
   })
 }
 
-fn report(plan: upgrade.Plan, conflicts_path: Str, is_preview: Bool) -> u8 {
+fn print_outcome(plan: upgrade.Plan, conflicts_path: Str, is_preview: Bool) -> u8 {
   match plan {
     :ready(merged) => {
       // Unlike a print, this fails if the output is lost, so the exit code is ours to choose.
       if is_preview {
         io.write_stdout(merged.bytes)
       } else {
-        io.write_stdout(merged.changes.map(change => "{describe(change)}\n").join(""))
+        io.write_stdout(merged.changes.map(change => "{report.describe(change)}\n").join(""))
       }
 
       exit_done
     }
     :blocked(questions) => {
       for question in questions {
-        if question.is_unsettled() { Console.print("conflict in {shown(question.setting.name)}") }
+        if question.is_unsettled() {
+          Console.print("conflict in {report.shown(question.setting.name)}")
+        }
       }
 
       if is_preview {
@@ -373,7 +360,7 @@ fn run(command: Command) -> u8 {
     :init(file, defaults) => store.track(file.path(), read_defaults(defaults, file).bytes())
     :upgrade(file, defaults, options) => {
       (plan, conflicts_path) = upgrade_file(file, read_release(defaults, options, file), options)
-      return report(plan, conflicts_path, options.preview)
+      return print_outcome(plan, conflicts_path, options.preview)
     }
     :undo(file) => {
       undo_file(file) catch Refusal(:not_tracked(name)) { fail Refusal.nothing_to_undo(name) }

@@ -2,18 +2,15 @@
 part promises
 
 import ./conflicts { Answers }
-import ./ini { Document, Name, Values }
+import ./ini { Document, Name, Settings, Values }
 import ./lineup { Previous, Release }
 import ./merge { Answer, Question, Setting }
 import ./refresh
+import ./report { Change }
 import ./rewrite
 
 // Whose comments, order and spacing the merged file has.
 pub type Layout = mine | refreshed
-
-pub type Action = added | updated | removed | kept | left_deleted | renamed(from: Name)
-
-pub data Change { action: Action, name: Name }
 
 // `remembered_edits` are the edits that match the new defaults, such as the deletion of a setting
 // that the package has now dropped. The next upgrade couldn't find them by comparing the files.
@@ -69,12 +66,12 @@ spec fn is_repeated_refresh(
   previous: Previous,
   release: Release,
   layout: Layout,
-  merged: Merged,
+  changes: [Change],
 ) -> Bool {
   layout is :refreshed
     and previous.is_refreshed
     and release.defaults == previous.defaults
-    and merged.changes.size == 0
+    and changes.size == 0
 }
 
 pub fn plan(
@@ -130,7 +127,8 @@ pub fn plan(
     merged.bytes == release.defaults.text()
   }
 
-  claim if result is :ready(merged) and is_repeated_refresh(previous, release, layout, merged) {
+  claim if result is :ready(merged)
+      and is_repeated_refresh(previous, release, layout, merged.changes) {
     merged.bytes == local.text()
   }
 
@@ -138,8 +136,11 @@ pub fn plan(
   questions = settings.map(setting => Question { setting, answer: answers.about(setting) })
   :merged(values) = merge.merge(questions)
     else return :blocked(questions.filter(question => question.setting.is_conflict()))
-  merged = carry_out(questions, values, previous, release, local, layout)
-  spec read_back = ini.parse(merged.bytes)
+  decided = decided_settings(questions, values)
+  changes = report.list_changes(questions, values)
+  bytes = laid_out(decided, changes, previous, release, local, layout)
+  read_back(bytes, decided, local, replaceable_comments(previous, release, layout))
+  spec written = ini.parse(bytes)
   prove every question in questions {
     question.keeps_local() == stays_mine(previous, release, local, answers, question.setting.name)
   }
@@ -151,60 +152,26 @@ pub fn plan(
 
   prove every name: Name {
     if not questions.any(question => question.setting.name == name) {
-      not lineup.is_in_play(previous, release, local, name) and read_back.values(name).size == 0
+      not lineup.is_in_play(previous, release, local, name) and written.values(name).size == 0
     }
   }
 
-  :ready(merged)
+  :ready(Merged { bytes, changes, remembered_edits: edits_to_remember(questions, values) })
 }
 
-// Returns none if there's nothing to tell the administrator about this setting.
-fn action(setting: Setting, merged: Values) -> Action? {
-  if merged != setting.local {
-    if setting.local.is_empty() { :added } else if merged.is_empty() { :removed } else { :updated }
-  } else if merged != setting.new_default and setting.new_default != setting.old_default {
-    if merged.is_empty() { :left_deleted } else { :kept }
-  } else {
-    none
-  }
-}
-
-fn carry_out(
-  questions: [Question],
-  values: [Values],
-  previous: Previous,
-  release: Release,
-  local: Document,
-  layout: Layout,
-) -> Merged {
+// Returns the settings that the merged file has to have.
+fn decided_settings(questions: [Question], values: [Values]) -> Settings {
   proved require values.size == questions.size
     and questions.all_distinct(question => question.setting.name)
-  claim ini.parse(result.bytes) returns written
-    and (every at, question in questions { written.values(question.setting.name) == values[at] })
-    and every name: Name {
-      written.values(name).size == 0 or any question in questions { question.setting.name == name }
-    }
-
   claim every at, question in questions {
-    result.remembered_edits.has(question.setting.name)
-      == (question.keeps_local() and values[at] == question.setting.new_default)
+    (result.get(question.setting.name) else []) == values[at]
   }
 
-  claim keeps_comments(ini.parse(result.bytes), previous, release, local, layout)
-  claim every name in result.remembered_edits {
+  claim every name, _ in result {
     any question in questions { question.setting.name == name }
   }
 
-  claim if is_bare_refresh(previous, release, local, layout) and every name: Name {
-    ini.parse(result.bytes).values(name) == release.defaults.values(name)
-  } {
-    result.bytes == release.defaults.text()
-  }
-
-  claim if is_repeated_refresh(previous, release, layout, result) { result.bytes == local.text() }
-
-  var decided = ini.Settings(), replaced = Set<Name>(), changes = List<Change>()
-  var remembered_edits = List<Name>()
+  var decided = Settings()
   for at, question in questions {
     invariant every i in 0..at {
       (decided.get(questions[i].setting.name) else []) == values[i]
@@ -214,54 +181,94 @@ fn carry_out(
       any i in 0..at { questions[i].setting.name == other }
     }
 
+    if not values[at].is_empty() { decided[question.setting.name] = values[at] }
+  }
+
+  decided
+}
+
+fn edits_to_remember(questions: [Question], values: [Values]) -> List<Name> {
+  proved require values.size == questions.size
+    and questions.all_distinct(question => question.setting.name)
+  claim every at, question in questions {
+    result.has(question.setting.name)
+      == (question.keeps_local() and values[at] == question.setting.new_default)
+  }
+
+  claim every name in result {
+    any question in questions { question.setting.name == name }
+  }
+
+  var edits = List<Name>()
+  for at, question in questions {
     invariant every i in 0..at {
-      remembered_edits.has(questions[i].setting.name)
+      edits.has(questions[i].setting.name)
         == (questions[i].keeps_local() and values[i] == questions[i].setting.new_default)
     }
 
-    invariant every other in remembered_edits {
+    invariant every other in edits {
       any i in 0..at { questions[i].setting.name == other }
     }
 
-    name = question.setting.name
-    merged = values[at]
-    if not merged.is_empty() { decided[name] = merged }
-    if merged != question.setting.local { replaced.add(name) }
-    if question.keeps_local() and merged == question.setting.new_default {
-      remembered_edits.push(name)
-    }
-
-    for former in question.setting.former_names {
-      changes.push(Change { action: :renamed(former), name })
-    }
-
-    if action(question.setting, merged) is some(done) {
-      changes.push(Change { action: done, name })
+    if question.keeps_local() and values[at] == question.setting.new_default {
+      edits.push(question.setting.name)
     }
   }
 
-  // A refresh reads my file as it stands, so a second one could move what the first has placed.
-  is_repeat = previous.is_refreshed and release.defaults == previous.defaults and changes.is_empty()
-  bytes = match layout {
+  edits
+}
+
+// Writes the decided settings as a file.
+fn laid_out(
+  decided: Settings,
+  changes: [Change],
+  previous: Previous,
+  release: Release,
+  local: Document,
+  layout: Layout,
+) -> List<u8> {
+  claim if is_bare_refresh(previous, release, local, layout)
+      and ini.has_settings(release.defaults.lines, decided) {
+    result == release.defaults.text()
+  }
+
+  claim if is_repeated_refresh(previous, release, layout, changes) { result == local.text() }
+
+  match layout {
     :mine => {
+      replaced = report.replaced_names(changes)
       renamed = rewrite.with_renames(local, release.renames)
       rewrite.with_defaults(renamed, release.defaults, replaced).bytes()
     }
-    :refreshed if is_repeat => local.bytes()
+
+    // A refresh reads my file as it stands, so a second one could move what the first has placed.
+    :refreshed
+      if previous.is_refreshed and release.defaults == previous.defaults and changes.is_empty() =>
+        local.bytes()
     :refreshed => refresh.refreshed(local, previous.defaults, release, decided).bytes()
   }
+}
 
-  replaceable = match layout {
-    :mine => Set<List<u8>>()
-    :refreshed => previous.defaults.comments().union(release.defaults.comments())
+// Only a refresh may drop comments, and only the package's.
+fn replaceable_comments(previous: Previous, release: Release, layout: Layout) -> Set<List<u8>> {
+  if layout is :mine {
+    Set()
+  } else {
+    previous.defaults.comments().union(release.defaults.comments())
   }
+}
 
-  // The rules are proved and the rewriting isn't, so no file is used until it has been read back.
+// The rules are proved and the layouts aren't, so no file is used until it has passed this.
+fn read_back(bytes: [u8], decided: Settings, local: Document, replaceable: Set<List<u8>>) {
+  claim ini.parse(bytes) returns written
+    and ini.has_settings(written.lines, decided)
+    and every text: List<u8> {
+      replaceable.has(text) or written.has_comment_as_often(text, local)
+    }
+
   written = ini.parse(bytes) catch _ { panic("the merged file can't be read") }
   if written.settings() != decided { panic("the merged file doesn't have the decided values") }
   if not written.keeps_comments_of(local, replaceable) {
     panic("the merged file has lost a comment")
   }
-
-  Merged { bytes, changes, remembered_edits }
 }
