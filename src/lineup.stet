@@ -4,11 +4,7 @@ import ./merge { Setting }
 import ./renames { Renames }
 
 // What the last upgrade left.
-pub data Previous {
-  defaults: Document,
-  remembered_edits: List<Name> = [],
-  is_refreshed: Bool = false,  // whether it was a refresh, and the local file is as it left it
-}
+pub data Previous { defaults: Document, remembered_edits: List<Name> = [] }
 
 // What a version of the package ships.
 pub data Release { defaults: Document, renames: Renames }

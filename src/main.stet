@@ -5,6 +5,7 @@ import system
 import ./conflicts
 import ./ini
 import ./lineup { Previous, Release }
+import ./record_format { Baseline }
 import ./refusal { Refusal }
 import ./renames { Renames }
 import ./report
@@ -59,7 +60,7 @@ claim before store.Store.advance(_, baseline, _, seen, _) {
 }
 
 // So is every plan, so a preview shows the one that the upgrade would follow.
-claim before upgrade.plan(previous, _, local, answers, _) {
+claim before upgrade.plan(previous, _, local, answers, layout) {
   last store.Store.read_live returned live
     and last store.Store.recover returned some(baseline)
     and last read_answers returned given
@@ -68,10 +69,11 @@ claim before upgrade.plan(previous, _, local, answers, _) {
     and local == file
     and previous.defaults == remembered
     and previous.remembered_edits == baseline.remembered_edits
-    and previous.is_refreshed
-      == (baseline.last_upgrade is some(upgraded)
-        and upgraded.is_refresh
-        and upgraded.new_file == live)
+    and (layout is :mine
+      or (layout is :refreshed_again)
+        == (baseline.last_upgrade is some(upgraded)
+          and upgraded.is_refresh
+          and upgraded.new_file == live))
     and identical(answers, given)
 }
 
@@ -100,7 +102,7 @@ claim before store.Store.advance(_, baseline, next, seen, bytes) {
         and last store.Store.read_conflicts returned list
         and upgraded.used_answers == list
         and last upgrade.plan(_, _, _, _, layout) returned _
-        and upgraded.is_refresh == (layout is :refreshed)
+        and upgraded.is_refresh == (layout is not :mine)
     }
 }
 
@@ -226,6 +228,11 @@ fn read_answers(state: Store, list: [u8]) -> conflicts.Answers {
   }
 }
 
+fn refresh_layout(baseline: Baseline, live: [u8]) -> upgrade.Layout {
+  last = baseline.last_upgrade else return :refreshed
+  if last.is_refresh and last.new_file == live { :refreshed_again } else { :refreshed }
+}
+
 // Returns the plan, and where any conflicts are listed. A preview doesn't follow the plan.
 fn upgrade_file(file: cli.File, release: Release, options: Upgrade) -> (upgrade.Plan, Text) {
   store.with_store(file.path(), (state, baseline) => {
@@ -235,9 +242,6 @@ fn upgrade_file(file: cli.File, release: Release, options: Upgrade) -> (upgrade.
         fail bad_line("the remembered defaults", bad)
       },
       remembered_edits: baseline.remembered_edits,
-      is_refreshed: baseline.last_upgrade is some(last)
-        and last.is_refresh
-        and last.new_file == seen,
     }
 
     // A pipe whose writer failed looks like a release that drops every setting.
@@ -247,21 +251,15 @@ fn upgrade_file(file: cli.File, release: Release, options: Upgrade) -> (upgrade.
 
     local = parse(file.text(), seen)
     if options.refresh { refuse_repeated_header(file.text(), local) }
-    layout: upgrade.Layout = if options.refresh { :refreshed } else { :mine }
+    layout = if options.refresh { refresh_layout(baseline, seen) } else { :mine }
     list = state.read_conflicts()
     plan = upgrade.plan(previous, release, local, read_answers(state, list), layout)
     if options.preview { return (plan, state.conflicts_path()) }
 
     match plan {
       :ready(merged) => {
-        next = undo.next_baseline(
-          baseline,
-          release.defaults.bytes(),
-          seen,
-          list,
-          merged,
-          options.refresh,
-        )
+        found = undo.Found { baseline, file: seen, list }
+        next = undo.next_baseline(found, release.defaults.bytes(), merged, layout)
         state.advance(baseline, next, seen, merged.bytes)
         state.remove_conflicts()
       }
@@ -328,7 +326,7 @@ fn run(command: Command) -> u8 {
   // Whether or not it's a preview, the plan is for the release and the layout that were asked for.
   claim before upgrade.plan(_, release, _, _, layout) {
     command is :upgrade(_, _, asked)
-      and (layout is :refreshed) == asked.refresh
+      and (layout is not :mine) == asked.refresh
       and last read_release returned given
       and identical(release, given)
   }

@@ -100,16 +100,17 @@ pub proof fn untouched_file_follows_the_package(
   }
 }
 
-// A refresh goes through when a plain upgrade does, with the same values and remembered edits.
+// Any refresh goes through when a plain upgrade does, with the same values and remembered edits.
 pub proof fn refresh_decides_the_same(
   previous: Previous,
   release: Release,
   local: Document,
   answers: Answers,
+  layout: Layout,
   name: Name,
 ) {
   claim if plan(previous, release, local, answers, :mine) returns plain
-      and plan(previous, release, local, answers, :refreshed) returns fresh {
+      and plan(previous, release, local, answers, layout) returns fresh {
     match plain {
       :blocked(_) => fresh is :blocked(_)
       :ready(expected) => fresh is :ready(merged)

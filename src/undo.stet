@@ -2,7 +2,7 @@
 import ./ini { Name }
 import ./record_format { Baseline, LastUpgrade }
 import ./refusal { Refusal }
-import ./upgrade { Merged }
+import ./upgrade { Layout, Merged }
 
 // Whether these have the same defaults and remembered edits.
 pub spec fn remembers_the_same(a: Baseline, b: Baseline) -> Bool {
@@ -10,41 +10,38 @@ pub spec fn remembers_the_same(a: Baseline, b: Baseline) -> Bool {
     and every name: Name { a.remembered_edits.has(name) == b.remembered_edits.has(name) }
 }
 
-// Returns what to remember once these defaults have been merged into the file that was `seen`.
-pub fn next_baseline(
-  current: Baseline,
-  defaults: [u8],
-  seen: [u8],
-  used_answers: [u8],
-  merged: Merged,
-  is_refresh: Bool,
-) -> Baseline {
+// What an upgrade found before it changed anything. `list` is the list of conflicts.
+pub data Found { baseline: read Baseline, file: [u8], list: [u8] }
+
+// Returns what to remember once these defaults have been merged into the file.
+pub fn next_baseline(found: Found, defaults: [u8], merged: Merged, layout: Layout) -> Baseline {
   claim result.defaults == defaults and result.remembered_edits == merged.remembered_edits
-  claim if merged.bytes == seen and remembers_the_same(current, result) {
-    result.last_upgrade == current.last_upgrade
+  claim if merged.bytes == found.file and remembers_the_same(found.baseline, result) {
+    result.last_upgrade == found.baseline.last_upgrade
   } else {
     result.last_upgrade is some(upgraded)
-      and upgraded.old_file == seen
+      and upgraded.old_file == found.file
       and upgraded.new_file == merged.bytes
-      and upgraded.old_defaults == current.defaults
-      and upgraded.old_remembered_edits == current.remembered_edits
-      and upgraded.used_answers == used_answers
-      and upgraded.is_refresh == is_refresh
+      and upgraded.old_defaults == found.baseline.defaults
+      and upgraded.old_remembered_edits == found.baseline.remembered_edits
+      and upgraded.used_answers == found.list
+      and upgraded.is_refresh == (layout is not :mine)
   }
 
-  is_idle = merged.bytes == seen
+  current = found.baseline
+  is_idle = merged.bytes == found.file
     and defaults == current.defaults
     and are_same_edits(merged.remembered_edits, current.remembered_edits)
   last_upgrade: LastUpgrade? = if is_idle {
     current.last_upgrade
   } else {
     LastUpgrade {
-      old_file: seen,
+      old_file: found.file,
       new_file: merged.bytes,
       old_defaults: current.defaults,
       old_remembered_edits: current.remembered_edits,
-      used_answers,
-      is_refresh,
+      used_answers: found.list,
+      is_refresh: layout.is_refresh(),
     }
   }
 
@@ -75,19 +72,17 @@ pub fn take_back(upgraded: LastUpgrade, live: [u8], name: Str) -> Restored {
 // If an upgrade changed anything, an undo that follows at once isn't refused, and brings back my
 // file, its remembered defaults and the remembered edits.
 pub proof fn undo_reverses_upgrade(
-  before: Baseline,
+  found: Found,
   defaults: [u8],
-  file: [u8],
-  answers: [u8],
   merged: Merged,
-  is_refresh: Bool,
+  layout: Layout,
   name: Str,
 ) {
-  claim if next_baseline(before, defaults, file, answers, merged, is_refresh) returns next
-      and (merged.bytes != file or not remembers_the_same(before, next)) {
+  claim if next_baseline(found, defaults, merged, layout) returns next
+      and (merged.bytes != found.file or not remembers_the_same(found.baseline, next)) {
     next.last_upgrade is some(upgraded)
       and take_back(upgraded, merged.bytes, name) returns restored
-      and restored.file == file
-      and restored.baseline == Baseline { ..before, last_upgrade: none }
+      and restored.file == found.file
+      and restored.baseline == Baseline { ..found.baseline, last_upgrade: none }
   }
 }

@@ -4,7 +4,8 @@ fn names(keys: Str) -> List<Name> {
 
 fn upgraded(current: Baseline, defaults: Str, seen: Str, file: Str, edits: Str) -> Baseline {
   merged = Merged { bytes: file.bytes, changes: [], remembered_edits: names(edits) }
-  next_baseline(current, defaults, seen, "answers for {seen}", merged, is_refresh: false)
+  list = "answers for {seen}"
+  next_baseline(Found { baseline: current, file: seen, list }, defaults, merged, :mine)
 }
 
 fn first() -> Baseline { Baseline { defaults: "v1", remembered_edits: names("a") } }

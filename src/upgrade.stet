@@ -10,7 +10,12 @@ import ./report { Change }
 import ./rewrite
 
 // Whose comments, order and spacing the merged file has.
-pub type Layout = mine | refreshed
+pub type Layout =
+  | mine
+  | refreshed
+  | refreshed_again  // a refresh of a file that's just as the last refresh left it
+
+pub fn Layout.is_refresh(self) -> Bool { self is :refreshed | :refreshed_again }
 
 // `remembered_edits` are the edits that match the new defaults, such as the deletion of a setting
 // that the package has now dropped. The next upgrade couldn't find them by comparing the files.
@@ -46,7 +51,7 @@ spec fn keeps_comments(
 ) -> Bool {
   every text: List<u8> {
     written.has_comment_as_often(text, local)
-      or (layout is :refreshed
+      or (layout is not :mine
         and (previous.defaults.has_comment(text) or release.defaults.has_comment(text)))
   }
 }
@@ -58,7 +63,7 @@ spec fn is_bare_refresh(
   local: Document,
   layout: Layout,
 ) -> Bool {
-  layout is :refreshed and local == previous.defaults and release.defaults.has_line_endings()
+  layout is not :mine and local == previous.defaults and release.defaults.has_line_endings()
 }
 
 // Whether this refreshes a file that a refresh has just made, to the same defaults and settings.
@@ -68,10 +73,7 @@ spec fn is_repeated_refresh(
   layout: Layout,
   changes: [Change],
 ) -> Bool {
-  layout is :refreshed
-    and previous.is_refreshed
-    and release.defaults == previous.defaults
-    and changes.size == 0
+  layout is :refreshed_again and release.defaults == previous.defaults and changes.size == 0
 }
 
 pub fn plan(
@@ -242,10 +244,10 @@ fn laid_out(
     }
 
     // A refresh reads my file as it stands, so a second one could move what the first has placed.
-    :refreshed
-      if previous.is_refreshed and release.defaults == previous.defaults and changes.is_empty() =>
-        local.bytes()
-    :refreshed => refresh.refreshed(local, previous.defaults, release, decided).bytes()
+    :refreshed_again if release.defaults == previous.defaults and changes.is_empty() =>
+      local.bytes()
+    :refreshed | :refreshed_again =>
+      refresh.refreshed(local, previous.defaults, release, decided).bytes()
   }
 }
 
