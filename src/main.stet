@@ -4,13 +4,14 @@ import io
 import system
 import ./conflicts
 import ./ini
+import ./inputs
 import ./lineup { Previous, Release }
 import ./record_format { Baseline }
 import ./refusal { Refusal }
-import ./renames { Renames }
 import ./report
-import ./store { Store }
+import ./store
 import ./undo
+import ./undo_command
 import ./upgrade
 
 // Merges a package's new default settings with the edits in a settings file.
@@ -30,7 +31,7 @@ data Upgrade {
 
 Options is cli.Cli { command as "COMMAND" }
 
-// `run` claims that only the command `undo` gets this far.
+// `undo_command.run` has the rules for an undo.
 spec fn is_undoing() -> Bool { undo.take_back called }
 
 // An upgrade or an undo starts from the live file and the baseline that the store gave out.
@@ -63,7 +64,7 @@ claim before store.Store.advance(_, baseline, _, seen, _) {
 claim before upgrade.plan(previous, _, local, answers, layout) {
   last store.Store.read_live returned live
     and last store.Store.recover returned some(baseline)
-    and last read_answers returned given
+    and last inputs.parse_answers returned given
     and ini.parse(live) returns file
     and ini.parse_recorded(baseline.defaults) returns remembered
     and local == file
@@ -82,7 +83,7 @@ claim before upgrade.plan(previous, _, local, answers, layout) {
 claim before store.Store.advance(_, _, next, _, _) {
   is_undoing()
     or (last upgrade.plan(_, release, _, _) returned :ready(merged)
-      and last read_defaults returned new_defaults
+      and last inputs.read_defaults returned new_defaults
       and release.defaults == new_defaults
       and next.defaults == new_defaults.text()
       and next.remembered_edits == merged.remembered_edits)
@@ -106,42 +107,19 @@ claim before store.Store.advance(_, baseline, next, seen, bytes) {
     }
 }
 
-// An undo puts back just that, and leaves nothing to undo.
-claim before store.Store.advance(_, baseline, next, _, bytes) {
-  not is_undoing()
-    or (baseline.last_upgrade is some(upgraded)
-      and bytes == upgraded.old_file
-      and next.defaults == upgraded.old_defaults
-      and next.remembered_edits == upgraded.old_remembered_edits
-      and next.last_upgrade is none)
-}
-
-// It never overwrites anything that I wrote, since it only changes a file that the upgrade made.
-claim before store.Store.advance(_, baseline, _, seen, bytes) {
-  not is_undoing() or bytes == seen or baseline.last_upgrade?.new_file == seen
-}
-
-// By then, the list of conflicts that the upgrade used is gone.
-claim before store.Store.advance(_, baseline, _, _, _) {
-  not is_undoing()
-    or store.Store.remove_conflicts returned _
-    or (last store.Store.read_conflicts returned list
-      and baseline.last_upgrade?.used_answers != list)
-}
-
 claim before store.track(_, defaults) {
-  last read_defaults returned new_defaults and defaults == new_defaults.text()
+  last inputs.read_defaults returned new_defaults and defaults == new_defaults.text()
 }
 
 // Defaults are merged or remembered only if each section is one block, so no blocks get mixed up.
 claim before upgrade.plan(_, release, _, _) {
-  last read_defaults returned new_defaults
+  last inputs.read_defaults returned new_defaults
     and release.defaults == new_defaults
     and new_defaults.has_distinct_headers()
 }
 
 claim before store.track {
-  last read_defaults returned new_defaults and new_defaults.has_distinct_headers()
+  last inputs.read_defaults returned new_defaults and new_defaults.has_distinct_headers()
 }
 
 // In a refresh, that goes for my file too.
@@ -156,13 +134,7 @@ claim before upgrade.plan(previous, release, _, _) {
 
 claim before store.Store.save_conflicts { upgrade.plan returned _ }
 
-// An undo makes no plan, and only removes the list that its upgrade used.
-claim before store.Store.remove_conflicts {
-  upgrade.plan returned _
-    or (last undo.take_back(upgraded, _, _) returned _
-      and last store.Store.read_conflicts returned list
-      and list == upgraded.used_answers)
-}
+claim before store.Store.remove_conflicts { upgrade.plan returned _ or is_undoing() }
 
 // Nothing else changes a file.
 claim never uses files except [
@@ -176,57 +148,13 @@ claim never uses files except [
   store.Store.remove_conflicts,
 ]
 
+claim never uses undo.take_back except [undo_command.run]
 claim never uses io.Folder.swap except [store.Store.advance]
 claim never uses io.Folder.rename except [store.Store.advance]
 
 const exit_done: u8 = 0
 const exit_conflicts: u8 = 1
 const exit_trouble: u8 = 2
-
-fn bad_line(name: Str, bad: ini.BadLine) -> Refusal {
-  :bad_line(name, bad.number, bad.problem.message)
-}
-
-fn parse(name: Str, bytes: [u8]) -> ini.Document {
-  ini.parse(bytes) catch bad { fail bad_line(name, bad) }
-}
-
-fn refuse_repeated_header(name: Str, document: ini.Document) {
-  if document.first_repeated_header() is some(number) {
-    reason = "this section already has a header, and repeated blocks can't be merged"
-    fail Refusal.bad_line(name, number, reason)
-  }
-}
-
-fn read_defaults(defaults: cli.File, file: cli.File) -> ini.Document {
-  claim if succeeds {
-    any io.read(path, _) returned contents { path == defaults.path() and result.text() == contents }
-  }
-
-  // Every edit would pass for a default, and the next upgrade would replace it.
-  if io.is_same_file(defaults.path(), file.path()) { fail Refusal.own_defaults(file.text()) }
-
-  document = parse(defaults.text(), io.read(defaults.path()))
-  refuse_repeated_header(defaults.text(), document)
-  document
-}
-
-fn read_release(defaults: cli.File, options: Upgrade, file: cli.File) -> Release {
-  document = read_defaults(defaults, file)
-  list = options.renames else return Release { defaults: document, renames: Renames() }
-  declared = renames.parse(io.read(list.path()), document.settings()) catch renames.BadRename(bad) {
-    fail Refusal.bad_line(list.text(), bad.line_number, bad.problem.message)
-  }
-
-  Release { defaults: document, renames: declared }
-}
-
-fn read_answers(state: Store, list: [u8]) -> conflicts.Answers {
-  conflicts.read_answers(list) catch conflicts.BadAnswer(bad) {
-    reason = "expected keep, take or ? at the start of the line, and then a setting"
-    fail Refusal.bad_line(state.conflicts_path(), bad.line_number, reason)
-  }
-}
 
 fn refresh_layout(baseline: Baseline, live: [u8]) -> upgrade.Layout {
   last = baseline.last_upgrade else return :refreshed
@@ -238,9 +166,7 @@ fn upgrade_file(file: cli.File, release: Release, options: Upgrade) -> (upgrade.
   store.with_store(file.path(), (state, baseline) => {
     seen = state.read_live()
     previous = Previous {
-      defaults: ini.parse_recorded(baseline.defaults) catch bad {
-        fail bad_line("the remembered defaults", bad)
-      },
+      defaults: inputs.parse_remembered(baseline.defaults),
       remembered_edits: baseline.remembered_edits,
     }
 
@@ -249,11 +175,17 @@ fn upgrade_file(file: cli.File, release: Release, options: Upgrade) -> (upgrade.
       fail Refusal.empty_defaults
     }
 
-    local = parse(file.text(), seen)
-    if options.refresh { refuse_repeated_header(file.text(), local) }
+    local = inputs.parse(file.text(), seen)
+    if options.refresh { inputs.refuse_repeated_header(file.text(), local) }
     layout = if options.refresh { refresh_layout(baseline, seen) } else { :mine }
     list = state.read_conflicts()
-    plan = upgrade.plan(previous, release, local, read_answers(state, list), layout)
+    plan = upgrade.plan(
+      previous,
+      release,
+      local,
+      inputs.parse_answers(state.conflicts_path(), list),
+      layout,
+    )
     if options.preview { return (plan, state.conflicts_path()) }
 
     match plan {
@@ -305,19 +237,6 @@ fn print_outcome(plan: upgrade.Plan, conflicts_path: Str, is_preview: Bool) -> u
   }
 }
 
-fn undo_file(file: cli.File) {
-  store.with_store(file.path(), (state, baseline) => {
-    upgraded = baseline.last_upgrade else fail Refusal.nothing_to_undo(file.text())
-    seen = state.read_live()
-    restored = undo.take_back(upgraded, seen, file.text())
-
-    // A crash may have left the upgrade's own list behind. It goes first, so that no second crash
-    // can bring its answers back. Any other list is a later upgrade's, and hasn't been used.
-    if state.read_conflicts() == upgraded.used_answers { state.remove_conflicts() }
-    state.advance(baseline, restored.baseline, seen, restored.file)
-  })
-}
-
 spec fn asks_for_preview(command: Command) -> Bool {
   command is :upgrade(_, _, options) and options.preview
 }
@@ -327,7 +246,7 @@ fn run(command: Command) -> u8 {
   claim before upgrade.plan(_, release, _, _, layout) {
     command is :upgrade(_, _, asked)
       and (layout is not :mine) == asked.refresh
-      and last read_release returned given
+      and last inputs.read_release returned given
       and identical(release, given)
   }
 
@@ -355,13 +274,14 @@ fn run(command: Command) -> u8 {
   }
 
   match command {
-    :init(file, defaults) => store.track(file.path(), read_defaults(defaults, file).bytes())
+    :init(file, defaults) => store.track(file.path(), inputs.read_defaults(defaults, file).bytes())
     :upgrade(file, defaults, options) => {
-      (plan, conflicts_path) = upgrade_file(file, read_release(defaults, options, file), options)
+      (plan, conflicts_path) =
+        upgrade_file(file, inputs.read_release(defaults, options.renames, file), options)
       return print_outcome(plan, conflicts_path, options.preview)
     }
     :undo(file) => {
-      undo_file(file) catch Refusal(:not_tracked(name)) { fail Refusal.nothing_to_undo(name) }
+      undo_command.run(file)
       io.write_stdout("undone\n")
     }
     :defaults(file) =>
