@@ -1,7 +1,7 @@
 // The rows of a refreshed file: the new defaults with the merged values, and then my own headers.
+import ./compose
 import ./ini { Content, Document, Entry, Line, Name, Settings }
 import ./outline { Section }
-import ./rewrite
 
 pub data Frame {
   rows: List<List<Line>>,            // what's written for each row, which may be nothing
@@ -24,7 +24,7 @@ pub fn of(
   }
 
   var frame = Frame { rows: filled_rows(defaults.lines, decided, remarks), sections: Map() }
-  with_settings = Set.of(decided.map((name, _) => name.section))
+  with_settings = ini.sections_of(decided)
   for section in outline.sections(defaults.lines) {
     if removed.has(section.name) and not with_settings.has(section.name) {
       for row in section.start..section.stop { frame.rows[row] = [] }
@@ -71,11 +71,11 @@ fn filled_rows(lines: [Line], decided: Settings, remarks: Map<Int, List<u8>>) ->
 
 fn filled(entry: Entry, value: [u8], remark: read List<u8>?) -> List<Content> {
   if remark is none and value == entry.value { return [:entry(entry)] }
-  tail = remark else return rewrite.with_value(entry, value)
+  tail = remark else return compose.with_value(entry, value)
 
   // With no value, the package's spacing would add to mine, and again at each refresh.
   equals = if value.is_empty() { entry.equals.trim_end() } else { entry.equals[..] }
-  rewrite.with_value(Entry { ..entry, equals, tail }, value)
+  compose.with_value(Entry { ..entry, equals, tail }, value)
 }
 
 pub fn Frame.add_section(edit self, header: Content, ending: [u8]) {

@@ -316,6 +316,11 @@ pub fn Document.settings(self) -> Settings {
   settings
 }
 
+// Returns the sections that have any of these settings.
+pub fn sections_of(settings: Settings) -> Set<List<u8>> {
+  Set.of(settings.map((name, _) => name.section))
+}
+
 // The section with no name needs no header, so every file has it.
 pub spec fn has_section(lines: [Line], name: List<u8>) -> Bool {
   name.size == 0 or any line in lines { line.content is :header(_, other) and other == name }

@@ -10,6 +10,9 @@ pub data Section {
   stop: Int,   // where the next section starts, or the file ends
 }
 
+// A section includes the comments that close it, so it may end below the place where a plain
+// upgrade adds to it, for the reason that `rewrite.insertion_points` gives.
+//
 // The first section is always the one with no name and no header, which may have no lines.
 pub fn sections(lines: [Line]) -> List<Section> {
   claim every section in result { ini.has_section(lines, section.name) }

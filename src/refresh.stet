@@ -1,10 +1,10 @@
 // Writes the merged values in the new defaults' layout, with my comments and extras among them.
+import ./compose
 import ./frame
 import ./ini { Content, Document, Line, Settings }
 import ./lineup { Release }
 import ./outline
 import ./placement { Spot }
-import ./rewrite
 import ./survey { Role }
 
 // `decided` has the merged values. Neither `local` nor the new defaults may repeat a header.
@@ -23,7 +23,7 @@ pub fn refreshed(
   mine = survey.of(local, remembered, release, decided)
   removed = removed_sections(local, remembered)
   var theirs = frame.of(defaults, decided, mine.remarks, removed)
-  ending = rewrite.usual_ending(defaults).bytes
+  ending = compose.usual_ending(defaults).bytes
   for header in mine.own_headers {
     invariant if is_untouched { frame.has_lines(theirs.rows, defaults.lines) }
 
@@ -50,7 +50,7 @@ pub fn refreshed(
 fn removed_sections(local: Document, remembered: Document) -> Set<List<u8>> {
   claim if local == remembered { result.is_empty() }
 
-  with_settings = Set.of(remembered.settings().map((name, _) => name.section))
+  with_settings = ini.sections_of(remembered.settings())
   remembered.section_names().difference(local.section_names()).intersection(with_settings)
 }
 

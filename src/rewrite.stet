@@ -1,4 +1,5 @@
 // Changes some settings of a document, and keeps all of its comments and its other lines.
+import ./compose
 import ./ini { Content, Document, Entry, Line, Name }
 import ./outline { comments_start }
 import ./renames { Renames }
@@ -18,9 +19,9 @@ pub fn with_defaults(local: Document, defaults: Document, names: Set<Name>) -> D
       position = seen[entry.name]
       wanted = offered.get(entry.name) else []
       var contents = if wanted.get(position - 1) is some(default) {
-        with_value(entry, default.value)
+        compose.with_value(entry, default.value)
       } else {
-        trailing_comment(entry)
+        compose.without_setting(entry)
       }
 
       if position == present[entry.name].size and position < wanted.size {
@@ -48,7 +49,7 @@ pub fn with_defaults(local: Document, defaults: Document, names: Set<Name>) -> D
     }
   }
 
-  Document { ..local, lines: with_additions(lines, additions, usual_ending(local)) }
+  Document { ..local, lines: with_additions(lines, additions, compose.usual_ending(local)) }
 }
 
 // Gives each setting its new name. One that changes section takes the comments above it along.
@@ -71,7 +72,7 @@ pub fn with_renames(document: Document, declared: Renames) -> Document {
     }
   }
 
-  Document { ..document, lines: with_additions(lines, additions, usual_ending(document)) }
+  Document { ..document, lines: with_additions(lines, additions, compose.usual_ending(document)) }
 }
 
 fn entries_by_name(document: Document) -> Map<Name, List<Entry>> {
@@ -88,53 +89,37 @@ fn comment_text(line: Line) -> List<u8>? {
   text
 }
 
-// Returns an entry's trailing comment as a line of its own, if it has one.
-fn trailing_comment(entry: Entry) -> List<Content> {
-  comment = entry.tail.trim_start()
-  if comment.is_empty() { [] } else { [:comment(concat([entry.indent, comment]))] }
-}
-
-pub fn with_value(entry: Entry, value: [u8]) -> List<Content> {
-  var changed = Entry { ..entry, value }
-  is_filled_in = entry.value.is_empty() and not value.is_empty()
-  if is_filled_in and entry.equals.starts_with(" ") { changed.equals.push(' ') }
-  if ini.value_in(concat([value, entry.tail])) == value { return [:entry(changed)] }
-
-  // This value would swallow the comment, as one with an open quote does.
-  trailing_comment(entry) + [:entry(Entry { ..changed, tail: [] })]
-}
-
-pub fn usual_ending(document: Document) -> Str {
-  if document.lines.first() is some(line) and line.ending == "\r\n".bytes { "\r\n" } else { "\n" }
-}
-
 // Maps each section to the position just after its last setting, or else after its header.
-fn section_ends(lines: [Line]) -> Map<List<u8>, Int> {
+//
+// This is above any comments that close the section, which `outline.sections` counts as part of it.
+// A refresh knows which of those are mine, and keeps them last. Here they may as well be about what
+// follows, so a new setting stays with the other settings. A header may also be repeated here.
+fn insertion_points(lines: [Line]) -> Map<List<u8>, Int> {
   first_header = lines.find_where(line => line.content is :header(_, _))
-  var ends = Map<List<u8>, Int>()
-  ends[[]] = if first_header is some(at) { comments_start(lines, at) } else { lines.size }
+  var points = Map<List<u8>, Int>()
+  points[[]] = if first_header is some(at) { comments_start(lines, at) } else { lines.size }
   for at, line in lines {
     match line.content {
-      :header(_, section) => ends[section] = at + 1
-      :entry(entry) => ends[entry.name.section] = at + 1
+      :header(_, section) => points[section] = at + 1
+      :entry(entry) => points[entry.name.section] = at + 1
       :blank(_) | :comment(_) => {}
     }
   }
 
-  ends
+  points
 }
 
 // Adds lines at the ends of their sections, and any missing section at the end of the file.
 fn with_additions(take lines: List<Line>, additions: Additions, ending: [u8]) -> List<Line> {
-  ends = section_ends(lines)
+  points = insertion_points(lines)
   size = lines.size
   var inserted = Map<Int, List<Content>>(), new_sections = List<Content>()
   for section, contents in additions {
-    if ends.get(section) is some(end) {
-      inserted[end] = contents
+    if points.get(section) is some(point) {
+      inserted[point] = contents
     } else {
       new_sections.push(:blank([]))
-      new_sections.push(:header(concat(["[", section, "]"]), section))
+      new_sections.push(compose.header(section))
       new_sections.extend(contents)
     }
   }

@@ -1,5 +1,6 @@
 // Works out what each line of my file is to a refresh. A row is a line of the new defaults, or
 // after those, the header of a section that they lack.
+import ./compose
 import ./ini { Content, Document, Entry, Line, Name, Settings }
 import ./lineup { Release }
 import ./outline
@@ -73,8 +74,7 @@ fn roles_without_settings(lines: [Line], defaults: [Line], stock: Set<List<u8>>)
     roles.push(match line.content {
       :blank(text) => :blank(text)
       :comment(text) if has_my_comment(line, stock) => :comment(text)
-      :entry(entry) if has_my_comment(line, stock) =>
-        :comment(concat([entry.indent, entry.tail.trim_start()]))
+      :entry(entry) if has_my_comment(line, stock) => :comment(compose.comment_line(entry))
       :entry(_) => :gone
       :comment(text) => landmark_if_unique(rows, :comment(copy section, text.trim()))
       :header(_, name) => landmark_if_unique(rows, :header(name))
@@ -196,7 +196,7 @@ fn Survey.keep_own_sections(
   }
 
   for name in with_extras.difference(now.union(local.section_names())) {
-    @own_headers.push(:header(concat(["[", name, "]"]), name))
+    @own_headers.push(compose.header(name))
   }
 }
 
