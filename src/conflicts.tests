@@ -1,3 +1,5 @@
+import ./answering { with_all_answers }
+
 fn setting(was: Str, now: Str, local: Str) -> Setting {
   name = ini.Name { section: "web".bytes, key: "port".bytes }
   Setting { name, old_default: values(was), new_default: values(now), local: values(local) }
@@ -32,7 +34,7 @@ test "an answer reads back, whatever an editor did to the line endings" {
 }
 
 test "an answer doesn't carry over to other values" {
-  answers = read_answers(list_of(setting("80,", "8080,", "81,")).replace("\n? ", "\ntake "))
+  answers = read_answers(with_all_answers(list_of(setting("80,", "8080,", "81,")), "take"))
   expect answers.about(setting("80,", "8080,", "81,")) == :use_default
   expect answers.about(setting("80,", "8080,", "82,")) is none
   expect answers.about(setting("80,", "8080,", "81,,")) is none

@@ -1,7 +1,7 @@
 // Follows one file through two releases, with answers, a chain of renames, a remembered edit and
 // CR LF line endings.
-import server/scenarios { CommandResult, read_file, run_command, write_file }
-import ./main as program
+import server/scenarios { read_file, run_command, write_file }
+import ./harness { with_machine }
 
 const mine = "port = 81  # proxy\r\nworkers = 3\r\nlog = b\r\n"
 const at_v2 = "port = 81  # proxy\r\npool = 4\r\nlog = b\r\ncache = 1\r\n"
@@ -48,29 +48,24 @@ test "a file is upgraded twice with my answers, and an edit then stops the undo"
     ("v2.renames", "workers -> threads\nthreads -> pool\n"),
   ]
 
-  scenarios.run(
-    program.main,
-    autostart: false,
-    files: files.map(((path, text)) => (path, text.bytes)),
-    () => {
-      expect_run("init app.conf v1.conf", 0, "", mine)
+  with_machine(files, () => {
+    expect_run("init app.conf v1.conf", 0, "", mine)
 
-      to_v2 = "upgrade app.conf v2.conf --renames v2.renames"
-      expect_run(to_v2, 1, "conflict in port\nconflict in pool\n", mine, error_has: list_path)
-      write_file(list_path, answers_for_v2.replace("take", "tkae"))
-      expect_run(to_v2, 2, "", mine, error_has: "conflicts:6")
-      write_file(list_path, answers_for_v2)
-      expect_run("{to_v2} --preview", 0, at_v2, mine)
-      report = "kept your value of port\nrenamed workers to pool\nupdated pool\nadded cache\n"
-      expect_run(to_v2, 0, report, at_v2)
+    to_v2 = "upgrade app.conf v2.conf --renames v2.renames"
+    expect_run(to_v2, 1, "conflict in port\nconflict in pool\n", mine, error_has: list_path)
+    write_file(list_path, answers_for_v2.replace("take", "tkae"))
+    expect_run(to_v2, 2, "", mine, error_has: "conflicts:6")
+    write_file(list_path, answers_for_v2)
+    expect_run("{to_v2} --preview", 0, at_v2, mine)
+    report = "kept your value of port\nrenamed workers to pool\nupdated pool\nadded cache\n"
+    expect_run(to_v2, 0, report, at_v2)
 
-      expect_run("upgrade app.conf v3.conf", 1, "conflict in log\n", at_v2)
-      write_file(list_path, answers_for_v3)
-      expect_run("upgrade app.conf v3.conf", 0, "updated log\nleft deleted debug\n", at_v3)
+    expect_run("upgrade app.conf v3.conf", 1, "conflict in log\n", at_v2)
+    write_file(list_path, answers_for_v3)
+    expect_run("upgrade app.conf v3.conf", 0, "updated log\nleft deleted debug\n", at_v3)
 
-      edited = at_v3.replace("cache = 1", "cache = 2")
-      write_file("app.conf", edited)
-      expect_run("undo app.conf", 2, "", edited, error_has: "edited")
-    },
-  )
+    edited = at_v3.replace("cache = 1", "cache = 2")
+    write_file("app.conf", edited)
+    expect_run("undo app.conf", 2, "", edited, error_has: "edited")
+  })
 }

@@ -1,15 +1,14 @@
-// Follows a file through a run of versions, beside a model of the rules in NOTES.md. Between
-// versions the administrator edits and reorders the file, and the package renames and folds
+// Follows a file through a run of versions, beside a model of the rules in README.md and NOTES.md.
+// Between versions the administrator edits and reorders the file, and the package renames and folds
 // settings.
+import ./answering { with_answer }
 import ./conflicts { Answers }
 import ./ini
 import ./lineup { Previous, Release }
 import ./merge { Answer }
 import ./renames
-import ./samples { Edit, Item, Place, Value, edited, values_at, values_in, written }
+import ./samples { Changes, Item, Place, changed, values_at, values_in, written }
 import ./upgrade { Plan }
-
-data Changes { edits: List<Edit>, added: Item? }
 
 data Version {
   mine: Changes?,
@@ -20,10 +19,6 @@ data Version {
 }
 
 type Versions = List<Version> where it.size <= 6
-
-fn changed(items: [Item], changes: Changes?) -> List<Item> {
-  if changes is some(made) { edited(items, made.edits, made.added) } else { items }
-}
 
 type Steps = Map<Place, Place>
 
@@ -111,8 +106,9 @@ fn answered(plan: Plan, answers: [Answer?]) -> Answers {
   var list = conflicts.write(listed)
   for place in Place.all {
     answer = answers[Int(place)] else continue
+    if not unsettled(plan).has("{place.label}") { continue }
     word = if answer == :keep_local { "keep" } else { "take" }
-    list = list.replace("\n? {place.label}\n", "\n{word} {place.label}\n")
+    list = with_answer(list, word, place.label)
   }
 
   conflicts.read_answers(list)

@@ -1,47 +1,29 @@
 // These tests run the real main on a simulated machine.
 import server/scenarios { CommandResult, check_concurrent, read_file, run_command, write_file }
+import ./harness { App, refusal, undone }
 
 const v1 = "port = 80\nworkers = 2\ndebug = no\n"
 const v2 = "port = 80\nworkers = 4\ndebug = yes\n"
 const edited = "# ours\nport = 81\nworkers = 2\n"
 const upgraded = "# ours\nport = 81\nworkers = 4\n"
 
-fn with_files(scene: fn()) {
-  scenarios.run(main, autostart: false, files: [("app", edited), ("v1", v1), ("v2", v2)], scene)
-}
-
-fn with_tracked_file(scene: fn()) {
-  with_files(() => {
-    expect run_command("init app v1") == CommandResult {}
-    scene()
-  })
-}
-
-fn refusal(message: Str) -> CommandResult {
-  CommandResult { exit_code: 2, stderr: "upconf: {message}\n" }
-}
-
-const list_path = ".app.upconf/conflicts"
+const app = App { text: edited, releases: [v1, v2] }
 
 fn blocked_by(stdout: Str) -> CommandResult {
-  stderr = "upconf: nothing was changed; settle the conflicts in {list_path}, and run this again\n"
+  stderr =
+    "upconf: nothing was changed; settle the conflicts in {app.list_path()}, and run this again\n"
   CommandResult { exit_code: 1, stdout, stderr }
 }
 
-fn answer(word: Str, name: Str) {
-  list = read_file(list_path) else panic("there's no list of conflicts")
-  write_file(list_path, list.replace("\n? {name}\n", "\n{word} {name}\n"))
-}
-
 test "init remembers the defaults, and leaves the file alone" with scenarios {
-  with_tracked_file(() => {
+  app.with_tracked_file(() => {
     expect run_command("defaults app") == CommandResult { stdout: v1 }
     expect read_file("app") == edited
   })
 }
 
 test "init can be repeated, but doesn't replace the remembered defaults" with scenarios {
-  with_tracked_file(() => {
+  app.with_tracked_file(() => {
     expect run_command("init app v1") == CommandResult {}
     expect run_command("init app v2")
       == refusal("app already has other defaults; use `upconf upgrade`")
@@ -50,7 +32,7 @@ test "init can be repeated, but doesn't replace the remembered defaults" with sc
 }
 
 test "init refuses what it can't use, and remembers nothing" with scenarios {
-  with_files(() => {
+  app.with_files(() => {
     write_file("bad", "a = 1\nPort 22\n")
     expect run_command("init app bad")
       == refusal("bad:2: expected `name = value`, `[section]` or a comment")
@@ -63,7 +45,7 @@ test "init refuses what it can't use, and remembers nothing" with scenarios {
 }
 
 test "init refuses a name that's too long to be upgraded, and makes nothing" with scenarios {
-  with_files(() => {
+  app.with_files(() => {
     name = "n".repeat(240)
     write_file(name, v1)
     expect run_command("init {name} v1").exit_code == 2
@@ -72,7 +54,7 @@ test "init refuses a name that's too long to be upgraded, and makes nothing" wit
 }
 
 test "every command says that a folder is a folder" with scenarios {
-  with_files(() => {
+  app.with_files(() => {
     write_file("site/readme.txt", "not settings\n")
     expect run_command(each("init site v1", "upgrade site v2", "undo site", "defaults site"))
       == refusal("\"site\": it's a folder")
@@ -80,7 +62,7 @@ test "every command says that a folder is a folder" with scenarios {
 }
 
 test "a damaged record is reported, and not replaced" with scenarios {
-  with_tracked_file(() => {
+  app.with_tracked_file(() => {
     write_file(".app.upconf/record", "junk")
     expect run_command(each("defaults app", "init app v1")) == refusal(
       ".app.upconf/record is damaged; to start over, remove .app.upconf, and run "
@@ -90,7 +72,7 @@ test "a damaged record is reported, and not replaced" with scenarios {
 }
 
 test "of two inits at once, only one wins" with scenarios {
-  with_files(() => check_concurrent("init app v1", "init app v2", reads: ["defaults app"]))
+  app.with_files(() => check_concurrent("init app v1", "init app v2", reads: ["defaults app"]))
 }
 
 fn expect_state(file: Str, defaults: Str) {
@@ -99,7 +81,7 @@ fn expect_state(file: Str, defaults: Str) {
 }
 
 test "an upgrade merges the file and remembers the new defaults" with scenarios {
-  with_tracked_file(() => {
+  app.with_tracked_file(() => {
     expect run_command("upgrade app v2")
       == CommandResult { stdout: "updated workers\nleft deleted debug\n" }
     expect_state(upgraded, v2)
@@ -109,7 +91,7 @@ test "an upgrade merges the file and remembers the new defaults" with scenarios 
 }
 
 test "the defaults advance even if the file has nothing to change" with scenarios {
-  with_tracked_file(() => {
+  app.with_tracked_file(() => {
     write_file("v3", "port = 80\nworkers = 2\n")
     expect run_command("upgrade app v3") == CommandResult {}
     expect_state(edited, "port = 80\nworkers = 2\n")
@@ -117,7 +99,7 @@ test "the defaults advance even if the file has nothing to change" with scenario
 }
 
 test "a conflict holds back the whole upgrade" with scenarios {
-  with_tracked_file(() => {
+  app.with_tracked_file(() => {
     write_file("v3", "port = 8080\nworkers = 4\n")
     expect run_command("upgrade app v3") == blocked_by("conflict in port\n")
     expect_state(edited, v1)
@@ -126,7 +108,7 @@ test "a conflict holds back the whole upgrade" with scenarios {
 
 test "an upgrade refuses a file that it can't read, and doesn't bring back a missing one"
     with scenarios {
-  with_tracked_file(() => {
+  app.with_tracked_file(() => {
     write_file("app", "[web\n")
     expect run_command("upgrade app v2") == refusal("app:1: expected `[section]`")
     expect_state("[web\n", v1)
@@ -137,34 +119,34 @@ test "an upgrade refuses a file that it can't read, and doesn't bring back a mis
 }
 
 test "two upgrades at once act as if one ran after the other" with scenarios {
-  with_tracked_file(() => {
+  app.with_tracked_file(() => {
     write_file("v3", "port = 80\nworkers = 8\n")
     check_concurrent("upgrade app v2", each("upgrade app v3", "defaults app", "init app v1"))
   })
 }
 
 test "the file stays as it was until the last conflict is settled" with scenarios {
-  with_tracked_file(() => {
+  app.with_tracked_file(() => {
     write_file("app", "port = 81\nworkers = 3 # why\ndebug = no\n")
     write_file("v3", "port = 8080\nworkers = 4\ndebug = yes\n")
     expect run_command("upgrade app v3") == blocked_by("conflict in port\nconflict in workers\n")
-    answer("keep", "port")
+    app.answer("keep", "port")
     expect run_command("upgrade app v3") == blocked_by("conflict in workers\n")
     expect_state("port = 81\nworkers = 3 # why\ndebug = no\n", v1)
 
-    answer("take", "workers")
+    app.answer("take", "workers")
     expect run_command("upgrade app v3")
       == CommandResult { stdout: "kept your value of port\nupdated workers\nupdated debug\n" }
     expect read_file("app") == "port = 81\nworkers = 4 # why\ndebug = yes\n"
-    expect read_file(list_path) is none
+    expect read_file(app.list_path()) is none
   })
 }
 
 test "a value that's edited after it was given up is asked about again" with scenarios {
-  with_tracked_file(() => {
+  app.with_tracked_file(() => {
     write_file("v3", "port = 8080\n")
     expect run_command("upgrade app v3") == blocked_by("conflict in port\n")
-    answer("take", "port")
+    app.answer("take", "port")
     write_file("app", "port = 82\n")
     expect run_command("upgrade app v3") == blocked_by("conflict in port\n")
     expect_state("port = 82\n", v1)
@@ -172,20 +154,20 @@ test "a value that's edited after it was given up is asked about again" with sce
 }
 
 test "a mistyped answer is reported, and the list is left to be mended" with scenarios {
-  with_tracked_file(() => {
+  app.with_tracked_file(() => {
     write_file("v3", "port = 8080\n")
     expect run_command("upgrade app v3").exit_code == 1
-    answer("kep", "port")
-    list = read_file(list_path)
+    app.answer("kep", "port")
+    list = read_file(app.list_path())
     expect run_command("upgrade app v3") == refusal(
-      "{list_path}:7: expected keep, take or ? at the start of the line, and then a setting"
+      "{app.list_path()}:7: expected keep, take or ? at the start of the line, and then a setting"
     )
-    expect read_file(list_path) == list
+    expect read_file(app.list_path()) == list
   })
 }
 
 test "an upgrade follows renames, and following them again does nothing" with scenarios {
-  with_tracked_file(() => {
+  app.with_tracked_file(() => {
     write_file("v3", "threads = 4\n[net]\nlisten = 80\nverbose = no\n")
     write_file("moved", "port -> [net] listen\nworkers -> threads\ndebug -> [net] verbose\n")
     expect run_command("upgrade app v3 --renames moved") == CommandResult {
@@ -198,19 +180,22 @@ test "an upgrade follows renames, and following them again does nothing" with sc
 }
 
 test "settings that are folded together can all be kept" with scenarios {
-  with_tracked_file(() => {
+  app.with_tracked_file(() => {
     write_file("v3", "workers = 2\n")
     write_file("moved", "port -> workers\n")
     expect run_command("upgrade app v3 --renames moved") == blocked_by("conflict in workers\n")
-    expect scenarios.holds(read_file(list_path), "    renamed from port\n    several settings")
-    answer("keep", "workers")
+    expect scenarios.holds(
+      read_file(app.list_path()),
+      "    renamed from port\n    several settings",
+    )
+    app.answer("keep", "workers")
     expect run_command("upgrade app v3 --renames moved").exit_code == 0
     expect read_file("app") == "# ours\nworkers = 81\nworkers = 2\n"
   })
 }
 
 test "a bad list of renames stops the upgrade" with scenarios {
-  with_tracked_file(() => {
+  app.with_tracked_file(() => {
     write_file("moved", "\nport -> listen\n")
     expect run_command("upgrade app v2 --renames moved")
       == refusal("moved:2: the old name is still in the new defaults")
@@ -219,7 +204,7 @@ test "a bad list of renames stops the upgrade" with scenarios {
 }
 
 test "a second list of renames is refused, so that it can't cancel the first" with scenarios {
-  with_tracked_file(() => {
+  app.with_tracked_file(() => {
     write_file("v3", "port = 80\nthreads = 2\nverbose = no\n")
     write_file("r1", "debug -> verbose\n")
     write_file("r2", "workers -> threads\n")
@@ -230,7 +215,7 @@ test "a second list of renames is refused, so that it can't cancel the first" wi
 }
 
 test "a flag may be repeated" with scenarios {
-  with_tracked_file(() => {
+  app.with_tracked_file(() => {
     expect run_harmless("upgrade app v2 --preview --preview") == CommandResult { stdout: upgraded }
   })
 }
@@ -241,7 +226,7 @@ fn upgrade_to(defaults: Str, options: Str = "") -> CommandResult {
 }
 
 test "a deleted setting stays deleted when the package drops it and brings it back" with scenarios {
-  with_tracked_file(() => {
+  app.with_tracked_file(() => {
     write_file("moved", "debug -> verbose\n")
     expect upgrade_to("port = 80\nworkers = 2\n") == CommandResult {}
     expect upgrade_to("port = 80\nworkers = 2\n", " --renames moved") == CommandResult {}
@@ -253,7 +238,7 @@ test "a deleted setting stays deleted when the package drops it and brings it ba
 
 test "a rename doesn't silently bring back a setting that I deleted and the package dropped"
     with scenarios {
-  with_tracked_file(() => {
+  app.with_tracked_file(() => {
     expect upgrade_to("port = 80\nworkers = 2\n") == CommandResult {}
     write_file("moved", "workers -> debug\n")
     expect upgrade_to("port = 80\ndebug = 2\n", " --renames moved")
@@ -263,11 +248,11 @@ test "a rename doesn't silently bring back a setting that I deleted and the pack
 }
 
 test "a value that became the default is still mine, until I give it up" with scenarios {
-  with_tracked_file(() => {
+  app.with_tracked_file(() => {
     expect upgrade_to("port = 81\nworkers = 2\n") == CommandResult {}
     expect upgrade_to("port = 82\nworkers = 2\n") == blocked_by("conflict in port\n")
-    expect scenarios.holds(read_file(list_path), "but it was your choice")
-    answer("take", "port")
+    expect scenarios.holds(read_file(app.list_path()), "but it was your choice")
+    app.answer("take", "port")
     expect upgrade_to("port = 82\nworkers = 2\n") == CommandResult { stdout: "updated port\n" }
     expect upgrade_to("port = 83\nworkers = 2\n") == CommandResult { stdout: "updated port\n" }
   })
@@ -278,7 +263,7 @@ const two_routes = "[Route]\nGateway=a\nMetric=1\n\n[Route]\nGateway=b\nMetric=2
 const repeated_header = "this section already has a header, and repeated blocks can't be merged"
 
 test "a second block with the same header isn't mixed into the first" with scenarios {
-  with_files(() => {
+  app.with_files(() => {
     write_file("app", one_route)
     write_file("first", one_route)
     expect run_command("init app first") == CommandResult {}
@@ -290,7 +275,7 @@ test "a second block with the same header isn't mixed into the first" with scena
 
 test "init reports the first repeated header, however it's spaced, and makes nothing"
     with scenarios {
-  with_files(() => {
+  app.with_files(() => {
     write_file("twice", "[a]\n[b]\n[B]\n [ b ] # again\n[a]\n")
     expect run_command("init app twice") == refusal("twice:4: {repeated_header}")
     expect not io.exists(".app.upconf")
@@ -300,7 +285,7 @@ test "init reports the first repeated header, however it's spaced, and makes not
 const empty_defaults = "the new defaults are empty; if that's meant, put a comment in them"
 
 test "the output of a command that failed doesn't remove my settings" with scenarios {
-  with_tracked_file(() => {
+  app.with_tracked_file(() => {
     write_file("app", v1)
     result = upgrade_to("")
     expect read_file("app") == v1
@@ -319,7 +304,7 @@ table Blank | text: Str {
 test "blank defaults are refused unless the remembered ones are blank too" (blanks: List<Blank>)
     with scenarios {
   blank = "{each("", "\u{feff}")}{blanks.map(piece => piece.text).join("")}"
-  with_files(() => {
+  app.with_files(() => {
     was_blank = each(false, true)
     was = if was_blank { each("", "\u{feff} \r\n") } else { each(v1, "# none yet\n", "[s]\n") }
     write_file("first", was)
@@ -335,17 +320,17 @@ test "blank defaults are refused unless the remembered ones are blank too" (blan
 }
 
 test "blank defaults don't cost me my answers" with scenarios {
-  with_tracked_file(() => {
+  app.with_tracked_file(() => {
     expect upgrade_to("port = 8080\n") == blocked_by("conflict in port\n")
-    answer("take", "port")
-    list = read_file(list_path)
+    app.answer("take", "port")
+    list = read_file(app.list_path())
     expect upgrade_to("\n") == refusal(empty_defaults)
-    expect read_file(list_path) == list
+    expect read_file(app.list_path()) == list
   })
 }
 
 test "defaults that hold only a comment do remove the untouched settings" with scenarios {
-  with_tracked_file(() => {
+  app.with_tracked_file(() => {
     write_file("app", "workers = 2\n")
     expect upgrade_to("# all built in\n") == CommandResult { stdout: "removed workers\n" }
     expect_state("", "# all built in\n")
@@ -363,7 +348,7 @@ fn chat_file(shadow: Str, size: Int, channel: Str) -> Text {
 }
 
 test "a file of colors and channels comes through bad defaults and good ones" with scenarios {
-  with_files(() => {
+  app.with_files(() => {
     first = chat_defaults("1px #fff", "#111", 10, "#news")
     write_file("first", first)
     write_file("app", chat_file("#111", 10, "#news"))
@@ -391,15 +376,14 @@ test "a file of colors and channels comes through bad defaults and good ones" wi
 
 // Runs the command, and expects it to leave the file, the record and my answers as they were.
 fn run_harmless(command: Str) -> CommandResult {
-  paths = ["app", ".app.upconf/record", list_path]
-  before = paths.map(path => scenarios.read_file_bytes(path))
+  before = app.saved_files()
   result = run_command(command)
-  expect paths.map(path => scenarios.read_file_bytes(path)) == before
+  expect app.saved_files() == before
   result
 }
 
 test "a preview prints the file in place of the report" with scenarios {
-  with_tracked_file(() => {
+  app.with_tracked_file(() => {
     expect run_harmless("upgrade app v2 --preview") == CommandResult { stdout: upgraded }
     expect run_harmless("upgrade app v1 --preview") == CommandResult { stdout: edited }
   })
@@ -412,12 +396,12 @@ fn preview_blocked_by(stdout: Str) -> CommandResult {
 }
 
 test "a preview writes no list of conflicts, and doesn't use up my answers" with scenarios {
-  with_tracked_file(() => {
+  app.with_tracked_file(() => {
     write_file("v3", "port = 8080\n")
     write_file("v4", "port = 9090\n")
     expect run_harmless("upgrade app v3 --preview") == preview_blocked_by("conflict in port\n")
     expect run_command("upgrade app v3") == blocked_by("conflict in port\n")
-    answer("take", "port")
+    app.answer("take", "port")
     expect run_harmless("upgrade app v4 --preview") == preview_blocked_by("conflict in port\n")
     expect run_harmless("upgrade app v3 --preview")
       == CommandResult { stdout: "# ours\nport = 8080\n" }
@@ -427,7 +411,7 @@ test "a preview writes no list of conflicts, and doesn't use up my answers" with
 }
 
 test "a preview is refused as the upgrade would be" with scenarios {
-  with_tracked_file(() => {
+  app.with_tracked_file(() => {
     write_file("next", each("", "[web\n", two_routes))
     result = run_harmless("upgrade app next --preview")
     expect result.exit_code == 2 and result == run_command("upgrade app next")
@@ -435,11 +419,11 @@ test "a preview is refused as the upgrade would be" with scenarios {
 }
 
 test "a preview during an upgrade sees all of it or none" with scenarios {
-  with_tracked_file(() => check_concurrent("upgrade app v2", "upgrade app v1 --preview"))
+  app.with_tracked_file(() => check_concurrent("upgrade app v2", "upgrade app v1 --preview"))
 }
 
 test "a refresh refuses a header that my file repeats, even if there's a conflict" with scenarios {
-  with_tracked_file(() => {
+  app.with_tracked_file(() => {
     write_file(
       "app",
       "workers = {each(2, 3)}\n[web]\n[Route]\nGateway=a\n[Route]\nGateway=b\n[web]\n",
@@ -450,11 +434,11 @@ test "a refresh refuses a header that my file repeats, even if there's a conflic
 }
 
 test "a refresh waits for my answers, and then follows them" with scenarios {
-  with_tracked_file(() => {
+  app.with_tracked_file(() => {
     now = "# default is 8080\nport=8080\n"
     expect upgrade_to(now, " --refresh") == blocked_by("conflict in port\n")
     expect_state(edited, v1)
-    answer("keep", "port")
+    app.answer("keep", "port")
     expect upgrade_to(now, " --refresh")
       == CommandResult { stdout: "kept your value of port\nremoved workers\n" }
     expect_state("# default is 8080\n# ours\nport=81\n", now)
@@ -629,7 +613,7 @@ const web_refreshed_v3 = """
   """
 
 test "a web server's file is previewed and refreshed through two releases" with scenarios {
-  with_files(() => {
+  app.with_files(() => {
     write_file("app", web_file)
     write_file("v1", web_v1)
     write_file("v2", web_v2)
@@ -657,7 +641,7 @@ test "a web server's file is previewed and refreshed through two releases" with 
 }
 
 fn expect_undo_restores(file: Str, defaults: Str) {
-  expect run_command("undo app") == CommandResult { stdout: "undone\n" }
+  expect run_command("undo app") == undone()
   expect_state(file, defaults)
 }
 
@@ -670,7 +654,7 @@ test "a refresh with a rename is taken back, and only once" with scenarios {
     "[web]\n# default is 80\nport=80\nhost = intranet  # never public\nworkers = 2\ndebug = no\n"
   first = "[web]\n# default is 80\nport = 80\nworkers = 2\ndebug = no\nhost = any\n"
   second = "[web]\n# default is 8080\nport = 8080\nthreads = 2\ndebug = no\nhost = any\ntls = on\n"
-  with_files(() => {
+  app.with_files(() => {
     write_file("app", mine)
     write_file("v1", first)
     write_file("moved", "[web] workers -> [web] threads\n")
@@ -688,14 +672,14 @@ test "a refresh with a rename is taken back, and only once" with scenarios {
 }
 
 test "a file that isn't tracked has nothing to undo" with scenarios {
-  with_files(() => {
+  app.with_files(() => {
     expect_nothing_to_undo()
     expect not io.exists(".app.upconf")
   })
 }
 
 test "only the last upgrade can be taken back" with scenarios {
-  with_tracked_file(() => {
+  app.with_tracked_file(() => {
     expect run_command("upgrade app v2").exit_code == 0
     expect upgrade_to("port = 80\nworkers = 8\n").exit_code == 0
     expect_undo_restores(upgraded, v2)
@@ -706,7 +690,7 @@ test "only the last upgrade can be taken back" with scenarios {
 }
 
 test "other runs don't count as the last upgrade" with scenarios {
-  with_tracked_file(() => {
+  app.with_tracked_file(() => {
     write_file("clash", "port = 8080\n")
     write_file("empty", "")
     expect run_command("upgrade app v2").exit_code == 0
@@ -726,7 +710,7 @@ test "other runs don't count as the last upgrade" with scenarios {
 }
 
 test "an upgrade that changed only the layout, or only the defaults, is taken back" with scenarios {
-  with_tracked_file(() => {
+  app.with_tracked_file(() => {
     write_file("app", "port=81\n")
     (defaults, options, file) = each((v1, " --refresh", "port = 81\n"), (v2, "", "port=81\n"))
     expect upgrade_to(defaults, options).exit_code == 0
@@ -736,7 +720,7 @@ test "an upgrade that changed only the layout, or only the defaults, is taken ba
 }
 
 test "an upgrade that changed only the remembered edits is taken back" with scenarios {
-  with_tracked_file(() => {
+  app.with_tracked_file(() => {
     dropped = "port = 80\nworkers = 2\n"
     write_file("moved", "debug -> verbose\n")
     expect upgrade_to(dropped) == CommandResult {}
@@ -749,12 +733,12 @@ test "an upgrade that changed only the remembered edits is taken back" with scen
 
 test "after a mistaken take is undone, the value is mine again, and I'm asked again"
     with scenarios {
-  with_tracked_file(() => {
+  app.with_tracked_file(() => {
     (caught_up, later) = ("port = 81\nworkers = 2\n", "port = 82\nworkers = 2\n")
     expect upgrade_to(caught_up) == CommandResult {}
     for _ in 0..2 {
       expect upgrade_to(later) == blocked_by("conflict in port\n")
-      answer("take", "port")
+      app.answer("take", "port")
       expect upgrade_to(later) == CommandResult { stdout: "updated port\n" }
       expect_state("# ours\n{later}", later)
       expect_undo_restores(edited, caught_up)
@@ -763,7 +747,7 @@ test "after a mistaken take is undone, the value is mine again, and I'm asked ag
 }
 
 test "an undo is refused until I take out what I've edited since" with scenarios {
-  with_tracked_file(() => {
+  app.with_tracked_file(() => {
     (defaults, file) = each((v2, upgraded), ("port = 80\nworkers = 2\n", edited))
     expect upgrade_to(defaults).exit_code == 0
     mine = each("port = 80\n", "", "port = 81\nlog = on\n", "port = 81 # why\n", "[broken\n")
@@ -780,7 +764,7 @@ test "an undo is refused until I take out what I've edited since" with scenarios
 
 test "after I restore a backup, an undo stops the old values from passing for edits"
     with scenarios {
-  with_tracked_file(() => {
+  app.with_tracked_file(() => {
     first = run_command("upgrade app v2")
     write_file("app", edited)
     expect_undo_restores(edited, v1)
@@ -790,7 +774,7 @@ test "after I restore a backup, an undo stops the old values from passing for ed
 }
 
 test "an undo doesn't bring back a missing file" with scenarios {
-  with_tracked_file(() => {
+  app.with_tracked_file(() => {
     expect run_command("upgrade app v2").exit_code == 0
     scenarios.remove_file("app")
     expect run_harmless("undo app") == refusal("\"app\": no such file or folder")
@@ -799,7 +783,7 @@ test "an undo doesn't bring back a missing file" with scenarios {
 
 test "an undo is refused while the file is open for writing, if there's anything to undo"
     with scenarios {
-  with_tracked_file(() => {
+  app.with_tracked_file(() => {
     has_upgraded = each(false, true)
     if has_upgraded { expect run_command("upgrade app v2").exit_code == 0 }
     editor = io.open_to_write("app")
@@ -816,18 +800,18 @@ test "an undo is refused while the file is open for writing, if there's anything
 }
 
 test "an undo leaves alone the answers that no upgrade has used" with scenarios {
-  with_tracked_file(() => {
+  app.with_tracked_file(() => {
     expect run_command("upgrade app v2").exit_code == 0
     expect upgrade_to("port = 8080\n") == blocked_by("conflict in port\n")
-    answer("take", "port")
-    list = read_file(list_path)
+    app.answer("take", "port")
+    list = read_file(app.list_path())
     expect_undo_restores(edited, v1)
-    expect read_file(list_path) == list
+    expect read_file(app.list_path()) == list
   })
 }
 
 test "an undo and another run at once act as if one ran after the other" with scenarios {
-  with_tracked_file(() => {
+  app.with_tracked_file(() => {
     write_file("v3", "port = 80\nworkers = 8\n")
     expect run_command("upgrade app v2").exit_code == 0
     other = each("undo app", "upgrade app v3", "upgrade app v2 --preview", "init app v2")
@@ -841,7 +825,7 @@ const noted_v2 = "[web]\nport = 8080\n\n"
 const noted = "[web]\nport = 80\n# still needed?\nold = 1\n"
 
 fn with_noted_file(scene: fn()) {
-  with_files(() => {
+  app.with_files(() => {
     write_file("app", noted)
     write_file("v1", noted_v1)
     write_file("v2", noted_v2)
@@ -889,7 +873,7 @@ test "a second refresh brings new comments, though no value changes" with scenar
 }
 
 test "a refresh brings a section with no settings that a plain upgrade left out" with scenarios {
-  with_files(() => {
+  app.with_files(() => {
     (first, second) = ("[a]\nx=1\n", "[a]\nx=1\n[b]\n#y=1\n")
     for path in ["app", "v1"] { write_file(path, first) }
     expect run_command("init app v1") == CommandResult {}

@@ -3,10 +3,11 @@
 import io
 import random
 import server/scenarios { CommandResult, read_file, run_command, write_file }
+import ./answering { with_all_answers }
 import ./conflicts { Answers }
+import ./harness { App, with_machine }
 import ./ini
 import ./lineup { Previous, Release }
-import ./main as program
 import ./renames { Renames }
 import ./samples { values_in }
 import ./upgrade
@@ -284,7 +285,7 @@ fn compare(drawn: [Drawn], answer: Str) {
   var answers = Answers()
   if upgrade.plan(previous, release, file, answers) is :blocked(listed) {
     expect upgrade.plan(previous, release, file, answers, :refreshed) == :blocked(listed)
-    answers = conflicts.read_answers(conflicts.write(listed).replace("\n? ", "\n{answer} "))
+    answers = conflicts.read_answers(with_all_answers(conflicts.write(listed), answer))
   }
 
   :ready(plain) = upgrade.plan(previous, release, file, answers) else panic("blocked")
@@ -344,9 +345,7 @@ test "if I never edit my file, a refresh after a plain upgrade has every section
   }
 }
 
-fn saved_files() -> List<List<u8>?> {
-  ["app", ".app.upconf/record"].map(path => scenarios.read_file_bytes(path))
-}
+const app = App {}
 
 fn repeat_and_undo(drawn: [Drawn], command: Str, answer: Str) {
   was = file_of(without_repeats(drawn.filter(line => line.in_was)), their_space).bytes()
@@ -361,22 +360,20 @@ fn repeat_and_undo(drawn: [Drawn], command: Str, answer: Str) {
   io.remove_tree(".app.upconf")
   expect run_command("init app v1") == CommandResult {}
   if run_command(command).exit_code != 0 {
-    path = ".app.upconf/conflicts"
-    list = read_file(path) else panic("there's no list of conflicts")
-    write_file(path, list.replace("\n? ", "\n{answer} "))
+    app.answer_all(answer)
     expect run_command(command).exit_code == 0
   }
 
-  upgraded = saved_files()
+  upgraded = app.saved_files()
   expect run_command("{command} --preview").stdout == read_file("app")
-  expect run_command(command) == CommandResult {} and saved_files() == upgraded
+  expect run_command(command) == CommandResult {} and app.saved_files() == upgraded
   expect run_command("undo app").exit_code == 0
   expect io.read("app") == local and run_command("defaults app").stdout.bytes == was
 }
 
 test "repeating any upgrade changes nothing, and one undo takes it back" (seed: u64)
     with scenarios {
-  scenarios.run(program.main, autostart: false, () => {
+  with_machine([], () => {
     var rng = random.new(seed)
     for size in 0..24 {
       drawn = List.filled_by(size, _ => draw_line(edit rng))

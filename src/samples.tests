@@ -65,3 +65,9 @@ pub fn edited(items: [Item], edits: [Edit], added: Item?) -> List<Item> {
   if added is some(item) { out.push(item) }
   out
 }
+
+pub data Changes { edits: List<Edit>, added: Item? }
+
+pub fn changed(items: [Item], changes: Changes?) -> List<Item> {
+  if changes is some(made) { edited(items, made.edits, made.added) } else { items }
+}

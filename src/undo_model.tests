@@ -1,13 +1,14 @@
 // Runs the real main through generated edits, upgrades and undos, beside a model that just keeps a
 // copy of everything from before the last upgrade.
 import io
-import server/scenarios { CommandResult, read_file, run_command, write_file }
+import server/scenarios { CommandResult, run_command, write_file }
+import ./harness { App, undone, with_machine }
 import ./ini { Name }
-import ./main as program
-import ./samples { Edit, Item, Place, edited, written }
+import ./samples { Changes, Item, Place, changed, written }
 import ./store
 
-data Changes { edits: List<Edit>, added: Item? }
+const app = App {}
+
 data Rename { from: Place, to: Place }
 data Upgrade { theirs: Changes?, rename: Rename?, is_refresh: Bool, takes: Bool }
 
@@ -28,13 +29,16 @@ data State { file: Text, defaults: List<u8>, remembered_edits: Set<Name> }
 
 fn state() -> State {
   baseline = store.with_store("app", (_, found) => found)
-  file = read_file("app") else panic("the live file is gone")
-  State { file, defaults: baseline.defaults, remembered_edits: Set.of(baseline.remembered_edits) }
+  State {
+    file: app.live(),
+    defaults: baseline.defaults,
+    remembered_edits: Set.of(baseline.remembered_edits),
+  }
 }
 
 // Writes the release, and returns the command that upgrades to it.
 fn Upgrade.prepare(self, start: [Item]) -> Text {
-  var items = if @theirs is some(made) { edited(start, made.edits, made.added) } else { start }
+  var items = changed(start, @theirs)
   var renames = ""
   if @rename is some(rename) and rename.from != rename.to {
     for edit item in items {
@@ -55,9 +59,7 @@ fn Upgrade.run(self, start: [Item]) -> List<CommandResult> {
   first = run_command(command)
   if first.exit_code != 1 { return [first] }
 
-  path = ".app.upconf/conflicts"
-  list = read_file(path) else panic("there's no list of conflicts")
-  write_file(path, list.replace("\n? ", if @takes { "\ntake " } else { "\nkeep " }))
+  app.answer_all(if @takes { "take" } else { "keep" })
   [first, run_command(command)]
 }
 
@@ -68,7 +70,7 @@ fn check_undo(undoable: Undoable?) -> Bool {
   before = state()
   result = run_command("undo app")
   if undoable is some(done) and [done.after.file, done.before.file].has(before.file) {
-    expect result == CommandResult { stdout: "undone\n" } and state() == done.before
+    expect result == undone() and state() == done.before
     return true
   }
 
@@ -78,8 +80,9 @@ fn check_undo(undoable: Undoable?) -> Bool {
 }
 
 fn change_file(start: [Item], changes: Changes?) {
-  made = changes else return
-  write_file("app", written(edited(start, made.edits, made.added), "mine").0)
+  if changes is not none {
+    write_file("app", written(changed(start, changes), "mine").0)
+  }
 }
 
 fn follow(start: [Item], rounds: [Round]) {
@@ -115,7 +118,7 @@ fn follow(start: [Item], rounds: [Round]) {
 test "an undo puts everything back, and the same upgrade then does the same" (
   runs: [(List<Item>, Rounds); 8],
 ) with scenarios {
-  scenarios.run(program.main, autostart: false, () => {
+  with_machine([], () => {
     for (items, rounds) in runs {
       start = items.sorted_by(item => Int(item.place))
       for path in ["app", "first"] { write_file(path, written(start, "old").0) }

@@ -1,3 +1,4 @@
+import ./answering { with_all_answers }
 import ./renames
 import ./samples { Edit, Item, Place, Value, edited, values_at, values_in, written }
 
@@ -240,7 +241,7 @@ fn refreshed(was: Document, release: Release, local: Document) -> List<u8> {
   previous = Previous { defaults: was }
   var answers = Answers()
   if plan(previous, release, local, answers) is :blocked(listed) {
-    answers = conflicts.read_answers(conflicts.write(listed).replace("\n? ", "\nkeep "))
+    answers = conflicts.read_answers(with_all_answers(conflicts.write(listed), "keep"))
   }
 
   :ready(merged) = plan(previous, release, local, answers, :refreshed) else panic("blocked")
