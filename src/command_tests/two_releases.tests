@@ -1,7 +1,7 @@
 // Follows one file through two releases, with answers, a chain of renames, a remembered edit and
 // CR LF line endings.
 import server/scenarios { read_file, run_command, write_file }
-import ./harness { with_machine }
+import ../harness { with_machine }
 
 const mine = "port = 81  # proxy\r\nworkers = 3\r\nlog = b\r\n"
 const at_v2 = "port = 81  # proxy\r\npool = 4\r\nlog = b\r\ncache = 1\r\n"
