@@ -1,5 +1,4 @@
-// What the tests in this folder share. They run each command of the real main, with nothing
-// failing.
+// What the tests in this folder share. They run the real main on a machine where nothing fails.
 import server/scenarios { CommandResult, read_file, run_command, write_file }
 import ../harness { App, refusal, undone }
 
