@@ -1,87 +1,18 @@
-// Compares a refresh with a slow model, which asks the ticket's rules about one line at a time.
-// The values come from a plain upgrade. Renames are left to history.tests and refresh.tests.
-import io
+// Compares a refresh with a slow model, which asks the rules in README.md and NOTES.md about one
+// line at a time. The values come from a plain upgrade. Renames are left to history.tests and
+// refresh.tests.
 import random
-import server/scenarios { CommandResult, read_file, run_command, write_file }
 import ./answering { with_all_answers }
 import ./conflicts { Answers }
-import ./harness { App, with_machine }
-import ./ini
+import ./drawn_files {
+  Drawn, Part, Word, draw_lines, file_of, header_of, my_space, their_space, three_files,
+}
 import ./lineup { Previous, Release }
 import ./renames { Renames }
 import ./samples { values_in }
 import ./upgrade
 
-type Word = a | b | c
-
-table Note | text: Str {
-  one      | "# one"
-  two      | "; two"
-  a_off    | "# a = 0"
-  b_off    | "## b=0"
-}
-
-// A third of comments show their number, which makes them unlike any other.
-data Remark { note: Note, number: u8 }
-
-type Part =
-  | blank
-  | comment(Remark)
-  | header(Word, Remark?)
-  | setting(key: Word, value: Word, Remark?)
-
-// A line that only some of the three files have.
-data Drawn { part: Part, in_was: Bool, in_now: Bool, in_local: Bool }
-
-fn Part.remark(self) -> Text {
-  remark: Remark? = match self {
-    :blank => none
-    :comment(found) => found
-    :header(_, found) | :setting(_, _, found) => found
-  }
-
-  said = remark else return ""
-  if said.number % 3 == 0 { "{said.note.text} {said.number}" } else { said.note.text }
-}
-
-// Each file has its own spacing, so that the result shows whose it has.
-fn Part.head(self, space: Str) -> Text {
-  match self {
-    :blank | :comment(_) => ""
-    :header(name, _) => "[{space}{name}]"
-    :setting(key, value, _) => "{key}{space}={value}"
-  }
-}
-
-fn Part.tail(self, space: Str) -> Text {
-  if @remark() == "" { "" } else { "{space}{@remark()}" }
-}
-
-const my_space = "\t"
-const their_space = " "
-
-fn Part.line(self, space: Str) -> Text { "{@head(space)}{@tail(space)}\n" }
-
-fn file_of(parts: [Part], space: Str) -> ini.Document {
-  ini.parse(parts.map(part => part.line(space)).join(""))
-}
-
 fn span(from: Int, to: Int) -> List<Int> { List.filled_by(to - from, offset => from + offset) }
-
-fn header_of(parts: [Part], name: Word) -> Int? {
-  parts.find_where(part => part is :header(other, _) and other == name)
-}
-
-fn without_repeats(drawn: [Drawn]) -> List<Part> {
-  var parts = List<Part>()
-  for line in drawn {
-    if not (line.part is :header(name, _) and header_of(parts, name) is not none) {
-      parts.push(line.part)
-    }
-  }
-
-  parts
-}
 
 fn section_at(parts: [Part], at: Int) -> Word? {
   :header(name, _) = try parts[..at + 1].last_where(part => part is :header(_, _)) else return none
@@ -276,9 +207,7 @@ fn Model.refreshed(edit self) -> Text {
 }
 
 fn compare(drawn: [Drawn], answer: Str) {
-  was = without_repeats(drawn.filter(line => line.in_was))
-  now = without_repeats(drawn.filter(line => line.in_now))
-  local = without_repeats(drawn.filter(line => line.in_local))
+  (was, now, local) = three_files(drawn)
   previous = Previous { defaults: file_of(was, their_space) }
   release = Release { defaults: file_of(now, their_space), renames: Renames() }
   file = file_of(local, my_space)
@@ -295,92 +224,8 @@ fn compare(drawn: [Drawn], answer: Str) {
   expect merged.changes == plain.changes and merged.remembered_edits == plain.remembered_edits
 }
 
-fn draw_remark(edit rng: random.Rng) -> Remark {
-  Remark { note: Note.all[rng.below(Note.all.size)], number: u8(rng.below(256)) }
-}
-
-fn draw_line(edit rng: random.Rng) -> Drawn {
-  word = Word.all[rng.below(Word.all.size)]
-  remark: Remark? = if rng.below(4) == 0 { draw_remark(edit rng) } else { none }
-  part: Part = match rng.below(8) {
-    0 => :blank
-    1 => :header(word, remark)
-    2..=4 => :comment(draw_remark(edit rng))
-    else => :setting(word, Word.all[rng.below(Word.all.size)], remark)
-  }
-
-  in_was = rng.below(2) == 0
-  Drawn { part, in_was, in_now: rng.below(3) > 0, in_local: rng.below(4) > 0 }
-}
-
-// The lines are drawn evenly, since generated lists are mostly too plain to bring rules together.
 test "a refresh matches the model" (seed: u64) {
   answer = each("keep", "take")
   var rng = random.new(seed)
-  for size in 0..24 {
-    compare(List.filled_by(size, _ => draw_line(edit rng)), answer)
-  }
-}
-
-fn merged_file(
-  was: ini.Document,
-  now: ini.Document,
-  file: ini.Document,
-  layout: upgrade.Layout,
-) -> ini.Document {
-  release = Release { defaults: now, renames: Renames() }
-  :ready(merged) =
-    upgrade.plan(Previous { defaults: was }, release, file, Answers(), layout) else panic("blocked")
-  ini.parse(merged.bytes)
-}
-
-test "if I never edit my file, a refresh after a plain upgrade has every section" (seed: u64) {
-  var rng = random.new(seed)
-  for size in 0..24 {
-    drawn = List.filled_by(size, _ => draw_line(edit rng))
-    was = file_of(without_repeats(drawn.filter(line => line.in_was)), their_space)
-    now = file_of(without_repeats(drawn.filter(line => line.in_now)), their_space)
-    plain = merged_file(was, now, was, :mine)
-    expect merged_file(now, now, plain, :refreshed).section_names().has_all(now.section_names())
-  }
-}
-
-const app = App {}
-
-fn repeat_and_undo(drawn: [Drawn], command: Str, answer: Str) {
-  was = file_of(without_repeats(drawn.filter(line => line.in_was)), their_space).bytes()
-  now = file_of(without_repeats(drawn.filter(line => line.in_now)), their_space).bytes()
-  local = file_of(without_repeats(drawn.filter(line => line.in_local)), my_space).bytes()
-
-  // The first line makes the new defaults differ from the old, and never blank.
-  for (path, text) in [("app", local), ("v1", was), ("v2", concat(["# v2\n", now]))] {
-    write_file(path, text)
-  }
-
-  io.remove_tree(".app.upconf")
-  expect run_command("init app v1") == CommandResult {}
-  if run_command(command).exit_code != 0 {
-    app.answer_all(answer)
-    expect run_command(command).exit_code == 0
-  }
-
-  upgraded = app.saved_files()
-  expect run_command("{command} --preview").stdout == read_file("app")
-  expect run_command(command) == CommandResult {} and app.saved_files() == upgraded
-  expect run_command("undo app").exit_code == 0
-  expect io.read("app") == local and run_command("defaults app").stdout.bytes == was
-}
-
-test "repeating any upgrade changes nothing, and one undo takes it back" (seed: u64)
-    with scenarios {
-  with_machine([], () => {
-    var rng = random.new(seed)
-    for size in 0..24 {
-      drawn = List.filled_by(size, _ => draw_line(edit rng))
-      answer = if rng.below(2) == 0 { "keep" } else { "take" }
-      for options in ["", " --refresh"] {
-        repeat_and_undo(drawn, "upgrade app v2{options}", answer)
-      }
-    }
-  })
+  for size in 0..24 { compare(draw_lines(edit rng, size), answer) }
 }
