@@ -10,23 +10,25 @@ fi
 
 printf 'port = 80\nworkers = 2\n' > v1
 printf 'port = 80\nworkers = 4\n' > v2
+printf 'port = 81\nworkers = 2\n' > mine
+printf 'port = 81\nworkers = 4\n' > merged
 draft=etc/.app.upconf-draft
 
-# The arguments tell strace where to kill it.
+# Kills the upgrade of `mine` from v1 to v2, which gives `merged`. The arguments tell strace where.
 crash() {
   rm -rf etc
   mkdir etc
-  printf 'port = 81\nworkers = 2\n' > etc/app
+  cp mine etc/app
   "$PROGRAM" init etc/app v1
   code=0
   strace -f -o /dev/null "$@" "$PROGRAM" upgrade etc/app v2 > /dev/null 2>&1 || code=$?
   [ "$code" = 137 ] || { echo "expected a kill, got exit $code"; exit 1; }
-  grep -q 'workers = 4' "$draft"
+  cmp merged "$draft"
 }
 
 finish() {
   "$PROGRAM" upgrade etc/app v2 > /dev/null
-  printf 'port = 81\nworkers = 4\n' | cmp - etc/app
+  cmp merged etc/app
 }
 
 crash -e inject=renameat2:signal=KILL:when=1
@@ -40,13 +42,10 @@ finish
 
 # With the draft gone and the file edited, a value that the killed upgrade would have written too is
 # still mine.
-rm -rf etc
-mkdir etc
-printf 'a = 1\nb = 1\n' | tee v1 > etc/app
-printf 'a = 2\nb = 2\n' > v2
+printf 'a = 1\nb = 1\n' | tee v1 > mine
+printf 'a = 2\nb = 2\n' | tee v2 > merged
 printf 'a = 3\nb = 2\n' > v3
-"$PROGRAM" init etc/app v1
-strace -f -o /dev/null -e inject=renameat2:signal=KILL "$PROGRAM" upgrade etc/app v2 2> err || true
+crash -e inject=renameat2:signal=KILL:when=1
 rm "$draft"
 sed -i 's/a = 1/a = 2/' etc/app
 code=0

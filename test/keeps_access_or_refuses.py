@@ -1,31 +1,12 @@
 #!/usr/bin/env python3
 # An upgrade or an undo keeps the file's owner, group, mode and ACL, or else it changes nothing.
-import errno
+# This takes rights away from the run, and makes its calls about permissions fail.
 import itertools
 import os
-import shutil
-import struct
-import subprocess
-import sys
 from pathlib import Path
 
-PROGRAM = os.environ["PROGRAM"]
-ACCESS_ACL = "system.posix_acl_access"
-DEFAULT_ACL = "system.posix_acl_default"
-APP = Path("etc/service.conf")
-DRAFT = Path("etc/.service.conf.upconf-draft")
-UPGRADE = ["upgrade", APP, "v2"]
-UNDO = ["undo", APP]
-
-# The kernel's form of user::rw-, user:1234:r--, group::---, mask::r--, other::---.
-NO_ID = 0xFFFFFFFF
-ENTRIES = [(1, 6, NO_ID), (2, 4, 1234), (4, 0, NO_ID), (16, 4, NO_ID), (32, 0, NO_ID)]
-ACL = struct.pack("<I", 2) + b"".join(struct.pack("<HHI", *entry) for entry in ENTRIES)
-
-
-def skip(reason):
-    Path(os.environ["SKIP_FILE"]).write_text(reason)
-    sys.exit(0)
+from helpers import ACCESS_ACL, APP, DEFAULT_ACL, DRAFT, UNDO, UPGRADE
+from helpers import access, acl_for_reader, can_run, init, run, set_attribute, skip, start_with
 
 
 def without(capability):
@@ -38,45 +19,29 @@ def failing(injection):
     return ["strace", "-f", "-otrace", *paths, f"-einject={injection}"]
 
 
-def access():
-    stat = APP.stat()
-    acl = os.getxattr(APP, ACCESS_ACL) if ACCESS_ACL in os.listxattr(APP) else None
-    return stat.st_uid, stat.st_gid, oct(stat.st_mode), acl
-
-
 def files():
     return {path: path.read_bytes() for path in APP.parent.rglob("*") if path.is_file()}
 
 
-def set_acl(path, name):
-    try:
-        os.setxattr(path, name, ACL)
-    except OSError as error:
-        if error.errno != errno.ENOTSUP:
-            raise
-        skip("this disk has no ACLs")
-
-
 def attempt(command, wrapper, owner=(0, 0), mode=0o640, has_acl=False, folder_has_acl=False):
     """Runs the command on a fresh file, checks the rule above, and returns the exit code."""
-    shutil.rmtree("etc", ignore_errors=True)
-    os.mkdir("etc")
-    shutil.copy("v1", APP)
-    subprocess.run([PROGRAM, "init", APP, "v1"], check=True)
+    start_with(Path("v1").read_text())
+    init()
     if command == UNDO:
-        subprocess.run([PROGRAM, *UPGRADE], check=True, capture_output=True)
+        run(UPGRADE).check_returncode()
 
     os.chown(APP, *owner)
     if has_acl:
-        set_acl(APP, ACCESS_ACL)
+        set_attribute(APP, ACCESS_ACL, acl_for_reader(1234))
     if folder_has_acl:
-        set_acl(APP.parent, DEFAULT_ACL)  # A new file inherits this, and so gains a reader.
+        # A new file inherits this, and so gains a reader.
+        set_attribute(APP.parent, DEFAULT_ACL, acl_for_reader(1234))
     APP.chmod(mode)
 
-    access_before, files_before = access(), files()
-    result = subprocess.run([*wrapper, PROGRAM, *command], capture_output=True, text=True)
-    where = (result, access_before, access())
-    assert access() == access_before, where
+    access_before, files_before = access(APP), files()
+    result = run(command, wrapper)
+    where = (result, access_before, access(APP))
+    assert access(APP) == access_before, where
     if result.returncode == 0:
         assert APP.read_text() == Path("v1" if command == UNDO else "v2").read_text(), where
     else:
@@ -89,7 +54,7 @@ if os.getuid() != 0:
     skip("only root can give a file away")
 
 for tool in ["setpriv --bounding-set=-chown true", "strace -o /dev/null true"]:
-    if subprocess.run(tool, shell=True, capture_output=True).returncode != 0:
+    if not can_run(tool):
         skip(f"`{tool}` can't run here")
 
 Path("v1").write_text("a = 1\n")
