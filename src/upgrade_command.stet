@@ -18,6 +18,9 @@ pub data Upgrade {
   preview: Bool,       // print the file as the upgrade would leave it, and change nothing
 }
 
+// Without this line, main's `--help` leaves out the comments above.
+pub Upgrade is cli.Cli
+
 // What there is to print. That's left to the caller, so that a slow reader doesn't hold the lock.
 pub type Outcome =
   | upgraded(List<Change>)

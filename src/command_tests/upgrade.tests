@@ -110,3 +110,18 @@ test "a value that became the default is still mine, until I give it up" with sc
     expect upgrade_to("port = 83\nworkers = 2\n") == CommandResult { stdout: "updated port\n" }
   })
 }
+
+test "the help says what each option does" with scenarios {
+  help = """
+    usage: upconf upgrade [options] FILE DEFAULTS
+    merge new defaults into FILE
+      --renames PATH  the settings that have new names, as lines of `old -> new`
+      --refresh       bring in the package's new comments and layout
+      --preview       print the file as the upgrade would leave it, and change nothing
+      -h, --help
+
+    """
+  app.with_files(() => {
+    expect run_command("upgrade --help") == CommandResult { stdout: help }
+  })
+}
