@@ -77,10 +77,10 @@ fn run(command: Command) -> u8 {
 
   // A preview leaves my file, its remembered defaults and my answers alone.
   claim if asks_for_preview(command) {
-    store.Store.advance never called
+    Store.advance never called
       and store.track never called
-      and store.Store.save_conflicts never called
-      and store.Store.remove_conflicts never called
+      and Store.save_conflicts never called
+      and Store.remove_conflicts never called
   }
 
   // It prints the bytes that the upgrade would write, and nothing else.
@@ -95,7 +95,7 @@ fn run(command: Command) -> u8 {
   claim if command is not :undo(_) { undo.take_back never called }
   claim if command is :undo(_) { upgrade.plan never called }
   claim if succeeds and command is :undo(_) {
-    store.Store.advance returned _ and result == exit_done and io.printed() == "undone\n".bytes
+    Store.advance returned _ and result == exit_done and io.printed() == "undone\n".bytes
   }
 
   match command {
