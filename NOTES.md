@@ -22,18 +22,11 @@
 11. An upgrade or an undo that succeeds keeps my file's owner, group, mode and ACL.
 12. Repeating an upgrade at once changes nothing, and one undo still takes it back.
 
-README.md gives the limits on these that are accepted: an edit or a chmod in the last instant (rules 1 and
-11), a change to the record that no checksum shows (rule 1), and a crash whose draft was removed or changed
-(rules 1, 3 and 6).
+README.md explains the terms, and gives the limits on these that are accepted: an edit or a chmod in the
+last instant (rules 1 and 11), a change to the record that no checksum shows (rule 1), and a crash whose
+draft was removed or changed (rules 1, 3 and 6).
 
 ## Other rules that a user would notice
-- It's a conflict if the package changes or drops a setting whose value I changed, unless we agree. A
-  deletion is no conflict: it just stands.
-- A changed value is still mine once the default has caught up with it, so the next change of that
-  default is a conflict, until I answer `take`. In the same way a deleted setting stays deleted if the
-  package drops it and later brings it back.
-- If the file has only an old name, and the remembered defaults have the new one, that's an added
-  setting that's folded into a deleted one, so it's a conflict. Restoring an older copy can cause it.
 - Names and values are compared byte for byte, so case and quotes matter. Spacing, comments and the
   order of different settings don't. A setting that's commented out is deleted.
 - A name that's repeated in a section is one setting, with a list of values in which order matters.
@@ -67,16 +60,15 @@ README.md gives the limits on these that are accepted: an edit or a chmod in the
   - A blank line that's already there counts as the one before a section that the defaults lack, or as
     one above the lines that end a section. No blank line is added for a section that opens the file.
   - A section that only a rename names comes after my own.
-  - A header counts as removed if the remembered defaults have a setting under it, and my file lacks it.
   - The rules read my file as it stands, so after an edit or with other defaults, a refresh can move a
     line that an earlier one left at the start of the file or the end of a section. So can the first
     repeat of a refresh that was made before the record said which upgrades were refreshes.
   - It's a repeat if it has the same defaults and nothing to report, whichever renames it's given.
   - A repeated header in my file is refused before any conflict is listed.
-- If renames fold several settings into one, and any of them was edited, that's a conflict unless all
-  were deleted. `keep` keeps every line, under the new name. A deleted setting counts as one of them,
-  even after the package has dropped it. Changing an old name to its final one by hand is no fold.
-- An answer counts only while the three values that it was given for stay the same.
+- In a fold, a deleted setting counts as one of those that are folded, even after the package has dropped
+  it. Changing an old name to its final one by hand is no fold. If the file has only an old name, and the
+  remembered defaults have the new one, that's an added setting that's folded into a deleted one, so it's a
+  conflict. Restoring an older copy can cause it.
 - An undo is refused if any byte differs from what the upgrade left, unless the file is just as it was
   before. That goes for an upgrade that changed only what's remembered too.
 - An undo removes the list of conflicts if it's byte for byte the one that the undone upgrade found, as
@@ -95,8 +87,6 @@ README.md gives the limits on these that are accepted: an edit or a chmod in the
 - An old record gets its checksum, and today's form, from a repeated `init`, an upgrade that goes
   through, or the recovery from a crash. Versions from before the checksum or before `undo` then take it
   for damaged, as they do any record that this version has saved.
-- Restoring an older copy of the file doesn't by itself restore its defaults, so its differences count
-  as edits.
 - When a killed run's changes count as my edits, a setting that it would have renamed counts under both
   names. So following that rename again is a fold, and a conflict.
 - Copying a crash's draft over the file is an edit. Moving it there finishes the upgrade.
@@ -104,6 +94,6 @@ README.md gives the limits on these that are accepted: an edit or a chmod in the
 - A crash is recovered from before new defaults are refused as empty, since that decides which defaults
   are remembered.
 - An upgrade or an undo is refused while a program has the file open for writing, where Linux can tell.
-- Runs on the same file wait for each other. Other hard links to the file keep its old contents.
+- After an upgrade or an undo, other hard links to the file keep its old contents.
 - A state folder is refused unless it belongs to root, the user or the file's owner. If it's open to
   others, any run makes it private again, so a group can't share one.
