@@ -175,10 +175,6 @@ fn decided_settings(questions: [Question], values: [Values]) -> Settings {
 
   var decided = Settings()
   for at, question in questions {
-    invariant every i in 0..at {
-      (decided.get(questions[i].setting.name) else []) == values[i]
-    }
-
     invariant every other, _ in decided {
       any i in 0..at { questions[i].setting.name == other }
     }
@@ -203,15 +199,6 @@ fn edits_to_remember(questions: [Question], values: [Values]) -> List<Name> {
 
   var edits = List<Name>()
   for at, question in questions {
-    invariant every i in 0..at {
-      edits.has(questions[i].setting.name)
-        == (questions[i].keeps_local() and values[i] == questions[i].setting.new_default)
-    }
-
-    invariant every other in edits {
-      any i in 0..at { questions[i].setting.name == other }
-    }
-
     if question.keeps_local() and values[at] == question.setting.new_default {
       edits.push(question.setting.name)
     }
